@@ -1,0 +1,18 @@
+# Notes
+
+## Open questions about the spec
+- **Does a table of contents or a cross-reference place a clause?** Today it does. The spec says "earliest occurrence", and line breaks are ignored, so a phrase counts wherever it stands. A draft whose contents page is in order passes the order check whatever its body does.
+- **Does part of a word count?** For a clause, no: "Term" isn't found in "determine", nor "Limited liability" in "Unlimited liability". For a forbidden phrase, yes, since a miss costs more than a false alarm: "perpetual" is found in "perpetually".
+- **Which clause broke the order?** Every clause that fails to come after all those that the template lists before it. It's told to follow whichever of them stands last in the draft. So moving the first clause to the end reports each of the others, and all of them name the first.
+
+## Rules that must always hold
+1. A draft passes exactly when it has every required clause, in the template's order, and no forbidden phrase.
+2. A clause is placed where any of its phrases first occurs. A later mention never changes that.
+3. An order violation names a clause that really is out of place, and an earlier clause of the template that it failed to follow.
+4. A missing clause is reported as missing, never as out of order, and it hides no violation among the others.
+5. Every occurrence of a forbidden phrase is reported, whatever it overlaps, and whatever its case or spacing.
+6. A line number and a quotation lead me to the words in my own draft.
+7. A draft that couldn't be checked never looks like a pass, and doesn't stop the others from being checked.
+
+## Other rules
+- Two clauses that start at the same character don't increase, so the later one in the template is out of order. Two on one line are ordered by where they stand in it.
