@@ -1,0 +1,32 @@
+fn at(start: Size) -> Span { Span { start, end: start + 1 } }
+
+fn mention(clause: Size, start: Size) -> Mention { Mention { clause, span: at(start) } }
+
+test "a clause is placed at its earliest mention, in whatever order they come" {
+  expect place(3, [mention(0, 9), mention(2, 4), mention(0, 2), mention(0, 5)])
+    == [at(2), none, at(4)]
+}
+
+// Returns each violation as (clause, should_follow).
+fn violations_of(starts: [Size?]) -> List<(Int, Int)> {
+  placements = starts.map(start => start.map(at))
+  find_violations(placements).map(found => (Int(found.clause), Int(found.should_follow)))
+}
+
+test "placements that increase have no violation" {
+  expect violations_of([]) == []
+  expect violations_of([0, 1, 7]) == []
+}
+
+test "a violation names the earlier clause that stands last in the draft" {
+  expect violations_of([1, 3, 2]) == [(2, 1)]
+  expect violations_of([2, 3, 1]) == [(2, 1)]
+  expect violations_of([3, 1, 2]) == [(1, 0), (2, 0)]
+}
+
+test "a tie doesn't increase" { expect violations_of([4, 4]) == [(1, 0)] }
+
+test "a missing clause is in no violation, and hides none" {
+  expect violations_of([none, 1, none, 2]) == []
+  expect violations_of([5, none, 1]) == [(2, 0)]
+}
