@@ -10,6 +10,20 @@ pub data Mention { clause: Size, span: Span }
 // `clause` doesn't start after `should_follow`, which the template lists before it.
 pub data Violation { clause: Size, should_follow: Size }
 
+// An occurrence of the forbidden phrase with this index.
+pub data Forbidden { phrase: Size, span: Span }
+
+pub data Findings {
+  placements: List<Span?>,
+  missing: List<Size>,
+  violations: List<Violation>,
+  forbidden: List<Forbidden>,
+}
+
+pub fn Findings.problem_count(self) -> Int { @missing.size + @violations.size + @forbidden.size }
+
+pub fn Findings.is_pass(self) -> Bool { @problem_count() == 0 }
+
 // Whether `placement` is the earliest of the clause's mentions, or none if it has no mention.
 spec fn is_earliest(placement: Span?, clause: Int, mentions: [Mention]) -> Bool {
   if placement is some(span) {
@@ -95,4 +109,90 @@ fn find_violations(placements: [Span?]) -> List<Violation> {
   }
 
   violations
+}
+
+fn find_missing(placements: [Span?]) -> List<Size> {
+  claim every clause in result { clause < placements.size and placements[clause] is none }
+  claim every clause in 0..placements.size {
+    if placements[clause] is none { result.has(clause) }
+  }
+
+  var missing = List<Size>()
+  for clause, placement in placements {
+    if placement is none { missing.push(clause) }
+  }
+
+  missing
+}
+
+// Whether every clause is placed, each one further on than the one before.
+spec fn is_complete_and_increasing(placements: [Span?]) -> Bool {
+  (every placement in placements { placement is not none })
+    and (every clause in 1..placements.size {
+      placements[clause - 1] is some(first)
+        and placements[clause] is some(second)
+        and first.start < second.start
+    })
+}
+
+pub fn judge(clause_count: Size, mentions: [Mention], take forbidden: List<Forbidden>) -> Findings {
+  require every mention in mentions { mention.clause < clause_count }
+  claim result.placements.size == clause_count
+  claim every clause in 0..clause_count { is_earliest(result.placements[clause], clause, mentions) }
+  claim result.is_pass()
+    == (is_complete_and_increasing(result.placements) and (old forbidden).is_empty())
+  claim result.forbidden == old forbidden
+
+  // The missing clauses are exactly those that the draft never mentions.
+  claim every clause in result.missing { clause < clause_count }
+  claim every clause in 0..clause_count {
+    result.missing.has(clause) == (every mention in mentions { mention.clause != clause })
+  }
+
+  // Every violation is real, and every clause that is out of place has one.
+  claim every found in result.violations {
+    is_inverted(result.placements, found.should_follow, found.clause)
+  }
+
+  claim every later in 0..clause_count {
+    every earlier in 0..later {
+      if is_inverted(result.placements, earlier, later) {
+        any found in result.violations { found.clause == later }
+      }
+    }
+  }
+
+  // Nobody is sent to move a clause that isn't there, or to put it after one that isn't.
+  claim every found in result.violations {
+    not result.missing.has(found.clause) and not result.missing.has(found.should_follow)
+  }
+
+  // A lawyer is never handed a draft that mentions a clause before the one that it should follow.
+  claim if result.is_pass() {
+    every later in mentions {
+      if later.clause > 0 {
+        any earlier in mentions {
+          earlier.clause == later.clause - 1 and earlier.span.start < later.span.start
+        }
+      }
+    }
+  }
+
+  placements = place(clause_count, mentions)
+  missing = find_missing(placements)
+  violations = find_violations(placements)
+  prove every later in mentions {
+    if later.clause > 0 and is_complete_and_increasing(placements) {
+      any earlier in mentions {
+        earlier.clause == later.clause - 1 and earlier.span.start < later.span.start
+      }
+    }
+  } by {
+    prove is_earliest(placements[later.clause], later.clause, mentions)
+    prove if later.clause > 0 {
+      is_earliest(placements[later.clause - 1], later.clause - 1, mentions)
+    }
+  }
+
+  Findings { placements, missing, violations, forbidden }
 }

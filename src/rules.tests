@@ -30,3 +30,18 @@ test "a missing clause is in no violation, and hides none" {
   expect violations_of([none, 1, none, 2]) == []
   expect violations_of([5, none, 1]) == [(2, 0)]
 }
+
+test "a draft passes only if it has no problem of any kind" {
+  in_order = [mention(0, 1), mention(1, 5), mention(0, 9)]
+  expect judge(2, in_order, []).is_pass()
+  expect not judge(3, in_order, []).is_pass()
+  expect not judge(2, in_order, [Forbidden { phrase: 0, span: at(1) }]).is_pass()
+  expect not judge(2, [mention(1, 1), mention(0, 5), mention(1, 9)], []).is_pass()
+}
+
+test "problems of each kind are found together" {
+  findings = judge(3, [mention(2, 1), mention(0, 5)], [Forbidden { phrase: 0, span: at(5) }])
+  expect findings.missing == [1]
+  expect findings.violations == [Violation { clause: 2, should_follow: 0 }]
+  expect findings.problem_count() == 3
+}
