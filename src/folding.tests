@@ -1,0 +1,52 @@
+test "case is ignored, in any alphabet" {
+  expect key_of("Governing LAW") == "governing law"
+  expect key_of("RÉSILIATION") == key_of("résiliation")
+  expect key_of("AUSSCHLUSS") == key_of("Ausschluß")
+  expect key_of("ΌΡΟΣ") == key_of("όρος")
+}
+
+test "a run of whitespace is one space" {
+  expect key_of("  a \t\r\n\u{c}b\u{a0}\u{2003}c\n") == "a b c"
+  expect key_of("ab") != key_of("a b")
+}
+
+test "typography hides no wording" {
+  expect key_of("party\u{2019}s \u{201c}non\u{2011}compete\u{201d}") == "party's \"non-compete\""
+  expect key_of("\u{feff}un\u{ad}limited \u{200b} con\u{fb01}dence") == "unlimited confidence"
+  expect key_of("re\u{301}siliation") == key_of("r\u{e9}siliation")
+  expect key_of("resiliation") != key_of("résiliation")
+}
+
+test "a span leads back to the characters that it came from" {
+  folded = fold("É  \n Maß!")
+  expect folded.text == "é mass!"
+  for end in [6, 7] {
+    span = folded.source_span(Span { start: 3, end })
+    expect folded.source[span.start..span.end] == "Maß"
+  }
+}
+
+test "any span of any text leads back to text that holds it" (original: Text) {
+  folded = fold(original)
+  for (start, c) in unicode.char_indices(folded.text) {
+    span = folded.source_span(Span { start, end: start + c.utf8_size() })
+    expect fold(folded.source[span.start..span.end]).text.contains("{c}")
+  }
+}
+
+fn has_whole(text: Str, key: Str) -> Bool {
+  folded = fold(text)
+  start = folded.text.find_bytes(key) else panic("the key is in the text")
+  folded.is_whole_words(Span { start, end: start + key.size })
+}
+
+test "whole words" {
+  expect has_whole("Term", "term")
+  expect has_whole("2.Term:", "term")
+  expect has_whole("a(b)c", "(b)")
+  expect has_whole("第五条保密义务", "保密")
+  expect not has_whole("determine", "term")
+  expect not has_whole("Terms", "term")
+  expect not has_whole("éterm", "term")
+  expect not has_whole("11. Term", "1. term")
+}
