@@ -16,3 +16,5 @@
 
 ## Other rules
 - Two clauses that start at the same character don't increase, so the later one in the template is out of order. Two on one line are ordered by where they stand in it.
+- A forbidden phrase that's listed twice is reported once for each occurrence. The forbidden list may be empty, but a template may not, and no two of its clauses may have the same name.
+- A line ends with LF, CR LF or a lone CR.

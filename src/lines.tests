@@ -1,0 +1,6 @@
+test "each kind of line ending counts once" {
+  text = "a\nb\r\nc\rd\n\ne"
+  lines = Lines(text)
+  expect List.filled_by(text.size, at => lines.number_at(at)) == [1, 1, 2, 2, 2, 3, 3, 4, 4, 5, 6]
+  expect split(text) == ["a", "b", "c", "d", "", "e"]
+}
