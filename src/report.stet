@@ -25,6 +25,8 @@ pub fn describe(name: Str, source: Str, policy: Policy, findings: Findings) -> T
   report
 }
 
+pub fn not_checked(name: Str, reason: Str) -> Text { heading(name, "NOT CHECKED, {reason}") }
+
 fn heading(name: Str, verdict: Str) -> Text { "{printf.replace_control_chars(name)}: {verdict}\n" }
 
 fn quoted(wording: Str) -> Text { "\"{excerpt.on_one_line(wording)}\"" }
