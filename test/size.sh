@@ -1,0 +1,25 @@
+#!/bin/sh
+# Runs the built program on far more than a day's drafts, and on one huge line.
+set -eu
+
+awk 'BEGIN { for (n = 1; n <= 200; n++) print "Clause " n "\n- Article " n "\n- Section " n }' > template
+awk 'BEGIN { for (n = 1; n <= 2000; n++) print "- banned wording " n "." }' > forbidden
+
+# 100 drafts of about 100 pages each.
+awk 'BEGIN {
+  for (n = 1; n <= 200; n++) {
+    print "ARTICLE  " n
+    for (line = 0; line < 20; line++) print "The Supplier’s staff shall perform the Services with reasonable care and skill."
+  }
+}' > draft-0
+for n in $(seq 99); do cp draft-0 "draft-$n"; done
+"$PROGRAM" -t template -f forbidden draft-* > out
+[ "$(grep -c ': PASS$' out)" = 100 ]
+
+# One line of 8 MB, with 200,000 problems and every clause missing.
+awk 'BEGIN { for (n = 0; n < 200000; n++) printf "some filler text and BANNED wording 7. " }' > long
+code=0
+"$PROGRAM" -t template -f forbidden long > out || code=$?
+[ "$code" = 1 ]
+[ "$(head -n 1 out)" = 'long: FAIL, 200,200 problems' ]
+[ "$(grep -c '^    line 1: ' out)" = 200000 ]
