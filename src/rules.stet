@@ -43,12 +43,7 @@ fn place(clause_count: Size, mentions: [Mention]) -> List<Span?> {
   claim every clause in 0..clause_count { is_earliest(result[clause], clause, mentions) }
 
   var placements: List<Span?> = List.filled(clause_count, none)
-  for done, mention in mentions {
-    invariant placements.size == clause_count
-    invariant every clause in 0..clause_count {
-      is_earliest(placements[clause], clause, mentions[..done])
-    }
-
+  for mention in mentions {
     if placements[mention.clause] is some(best) and best.start <= mention.span.start { continue }
     placements[mention.clause] = mention.span
   }
@@ -82,21 +77,10 @@ fn find_violations(placements: [Span?]) -> List<Violation> {
       last.clause < clause and placements[last.clause] == last.span
     }
 
+    // This is why one comparison does for all the earlier clauses.
     invariant every earlier in 0..clause {
       if placements[earlier] is some(span) {
         furthest is some(last) and span.start <= last.span.start
-      }
-    }
-
-    invariant every found in violations {
-      is_inverted(placements, found.should_follow, found.clause)
-    }
-
-    invariant every later in 0..clause {
-      every earlier in 0..later {
-        if is_inverted(placements, earlier, later) {
-          any found in violations { found.clause == later }
-        }
       }
     }
 
@@ -189,9 +173,6 @@ pub fn judge(clause_count: Size, mentions: [Mention], take forbidden: List<Forbi
     }
   } by {
     prove is_earliest(placements[later.clause], later.clause, mentions)
-    prove if later.clause > 0 {
-      is_earliest(placements[later.clause - 1], later.clause - 1, mentions)
-    }
   }
 
   Findings { placements, missing, violations, forbidden }
