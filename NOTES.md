@@ -13,6 +13,7 @@
 5. Every occurrence of a forbidden phrase is reported, whatever it overlaps, and whatever its case or spacing.
 6. A line number and a quotation lead me to the words in my own draft.
 7. A draft that couldn't be checked never looks like a pass, and doesn't stop the others from being checked.
+8. No list that I name is left out of the check. A command with a second template or forbidden list is refused, and checks nothing.
 
 ## Other rules
 - Two clauses that start at the same character don't increase, so the later one in the template is out of order. Two on one line are ordered by where they stand in it.

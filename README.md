@@ -25,7 +25,7 @@ The template has each clause's name, in order, and below it a line for each head
     - Fees and Payment
     - The Client shall pay
 
-The forbidden list has only `- PHRASE` lines. Both files may have blank lines, and comment lines that begin with `#`.
+The forbidden list has only `- PHRASE` lines. A run takes one of each file, and refuses a second `--template` or `--forbidden`. Both files may have blank lines, and comment lines that begin with `#`.
 
 ## How phrases match
 - Case is ignored, and any run of whitespace, line breaks included, counts as one space.

@@ -73,7 +73,8 @@ fn exit_code(outcomes: [Outcome]) -> u8 {
 }
 
 fn main() -> u8 {
-  options = cli.read<Options>("clausecheck") catch e { return cli.report(e) }
+  // If a second list replaced the first, a draft that breaks the first would pass.
+  options = cli.read<Options>("clausecheck", reject_repeats: true) catch e { return cli.report(e) }
   firm = load_checker(options) catch e { return io.report(2, "clausecheck: {e.message}") }
 
   var outcomes = List<Outcome>()

@@ -81,3 +81,20 @@ test "both lists and a draft are required" with scenarios {
     }
   })
 }
+
+test "a second list is refused, and doesn't replace the first" with scenarios {
+  with_tool(() => {
+    write_file("empty", "")
+    write_file("short", "Term\n- Term\n")
+    write_file("draft", "A perpetual term\nGoverning law\n")
+    for (again, name) in [
+      ("-f empty", "--forbidden"),
+      ("--forbidden=empty", "--forbidden"),
+      ("-t short", "--template"),
+    ] {
+      expected = refusal("{name} was given twice (see --help)")
+      expect check_files("{again} draft") == expected
+      expect check_files("draft {again}") == expected
+    }
+  })
+}
