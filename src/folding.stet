@@ -15,8 +15,8 @@ pub type Folded {
 
 // A word processor puts these in place of the marks that were typed.
 table plain_punctuation(c: Char) -> Char {
-  '\u{2018}' or '\u{2019}'              => '\''
-  '\u{201c}' or '\u{201d}'              => '"'
+  '\u{2018}'..='\u{201b}'               => '\''
+  '\u{201c}'..='\u{201f}'               => '"'
   '\u{2010}'..='\u{2015}' or '\u{2212}' => '-'
   else                                  => c
 }

@@ -17,6 +17,11 @@ test "typography hides no wording" {
   expect key_of("resiliation") != key_of("résiliation")
 }
 
+test "each curly quote and dash matches the plain one" {
+  expect key_of("‘’‚‛ “”„\u{201f}") == "'''' \"\"\"\""
+  expect key_of("\u{2010}\u{2011}\u{2012}\u{2013}\u{2014}\u{2015}\u{2212}") == "-------"
+}
+
 test "a span leads back to the characters that it came from" {
   folded = fold("É  \n Maß!")
   expect folded.text == "é mass!"
