@@ -18,6 +18,7 @@
 ## Other rules
 - Two clauses that start at the same character don't increase, so the later one in the template is out of order. Two on one line are ordered by where they stand in it.
 - A forbidden phrase that's listed twice is reported once for each occurrence. The forbidden list may be empty, but a template may not, and no two of its clauses may have the same name.
+- A phrase's case is ignored by Unicode's default rules, so ß matches ss, and the Turkish İ and ı don't match i.
 - A line ends with LF, CR LF or a lone CR.
 - A draft's problems are listed by kind: missing clauses and then order violations, both in the template's order, and then forbidden phrases in the draft's order. A phrase that runs over several lines has the number of its first.
 - A file with a NUL in it isn't plain text, and is refused like one that isn't UTF-8.

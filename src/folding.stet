@@ -9,7 +9,7 @@ pub type Folded {
   pub readonly source: Text,
   // In lower case, with plain punctuation, and one space for each run of whitespace.
   pub readonly text: Text,
-  // For each byte of `text`, where the character that it came from starts in `source`.
+  // For each byte of `text`, where the letter that it came from starts in `source`.
   origins: List<Size>,
 }
 
@@ -23,32 +23,82 @@ table plain_punctuation(c: Char) -> Char {
 
 pub fn fold(original: Str) -> Folded {
   source = unicode.nfc(original)
-  var text = "", origins = List<Size>()
-  for (at, c) in unicode.char_indices(source) {
+  var text = "", origins = List<Size>(), at = 0
+  while at < source.size {
+    byte = source[at]
+    is_lone_ascii = byte < 0x80 and (at + 1 == source.size or source[at + 1] < 0x80)
+    (c, end) = if is_lone_ascii { (Char(byte), at + 1) } else { letter_at(source, at) }
     if c.is_space() {
       if not text.ends_with(" ") { text.push(' ') }
-    } else if c.utf8_size() == 1 {
+    } else if end == at + 1 {
       text.push_char(c.lower_ascii())
-    } else if not unicode.is_default_ignorable(c) {
-      text.add(unicode.fold_full("{plain_punctuation(c)}"))
+    } else if end == at + c.utf8_size() and not may_fold_to_several(c) {
+      // This only saves time, since fold_letter would give the same.
+      if not unicode.is_default_ignorable(c) {
+        text.push_char(unicode.fold_char(plain_punctuation(c)))
+      }
+    } else {
+      text.add(fold_letter(source[at..end]))
     }
 
     origins.grow_to(text.size, at)
+    at = end
   }
 
   Folded { source, text, origins }
 }
 
+// Returns a letter's first character, and where the letter ends. Here a letter is any character,
+// together with its accents and anything invisible that comes before one of them.
+fn letter_at(source: Str, start: Size) -> (Char, Size) {
+  (first, first_size) = source.bytes.decode_char(start) else panic("a letter starts a character")
+  var end = start + first_size, at = end
+  if first.is_space() or unicode.is_default_ignorable(first) { return (first, end) }
+
+  while source.bytes.decode_char(at) is some((c, size)) {
+    at += size
+    if unicode.is_default_ignorable(c) { continue }
+    if not can_attach(c) { break }
+    end = at
+  }
+
+  (first, end)
+}
+
+// Besides the marks, some letters of Hangul and Kirat Rai are joined to the one before them.
+fn can_attach(c: Char) -> Bool {
+  is_mark(c) or c is '\u{1161}'..='\u{11c2}' | '\u{16d67}' | '\u{16d68}'
+}
+
+fn is_mark(c: Char) -> Bool { unicode.category(c) is :nonspacing_mark | :spacing_mark }
+
+// True of ß, the ligatures and the others whose folded form is longer, and of some that are near
+// them.
+fn may_fold_to_several(c: Char) -> Bool {
+  c is 'ß' | '\u{130}' | '\u{149}' | '\u{1f0}' | '\u{390}' | '\u{3b0}' | '\u{587}'
+    | '\u{1e96}'..='\u{1e9e}' | '\u{1f50}'..='\u{1ffc}' | '\u{fb00}'..='\u{fb17}'
+}
+
+// The accents are joined again at the end, since an invisible character may have kept them apart,
+// and a capital may lack the joined form that its small letter has.
+fn fold_letter(letter: Str) -> Text {
+  var visible = ""
+  for c in letter.chars {
+    if not unicode.is_default_ignorable(c) { visible.push_char(plain_punctuation(c)) }
+  }
+
+  unicode.nfc(unicode.fold_full(unicode.nfd(visible)))
+}
+
 // Returns the bytes to search a folded draft for. They are empty if the phrase shows nothing.
 pub fn key_of(phrase: Str) -> Text { fold(phrase).text.trim() }
 
-// Returns the whole characters of `source` that a span of `text` came from.
+// Returns the whole letters of `source` that a span of `text` came from.
 pub fn Folded.source_span(self, span: Span) -> Span {
   require span.start < span.end <= @text.size
 
-  last = @origins[span.end - 1]
-  (_, last_size) = @source.bytes.decode_char(last) else panic("an origin starts a character")
-  Span { start: @origins[span.start], end: last + last_size }
+  (_, end) = letter_at(@source, @origins[span.end - 1])
+  Span { start: @origins[span.start], end }
 }
 
 // Whether a span of `text` neither starts nor ends in the middle of a word.
@@ -65,7 +115,6 @@ fn is_inside_word(text: Str, at: Size) -> Bool {
 
 // In a script that's written without spaces, a word may begin at any letter.
 fn joins_into_words(c: Char) -> Bool {
-  is_mark = unicode.category(c) is :nonspacing_mark | :spacing_mark
-  (unicode.is_letter(c) or unicode.is_digit(c) or is_mark)
+  (unicode.is_letter(c) or unicode.is_digit(c) or is_mark(c))
     and unicode.script(c) is not :han | :hiragana | :katakana | :thai | :lao | :khmer | :myanmar
 }

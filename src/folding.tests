@@ -22,6 +22,36 @@ test "each curly quote and dash matches the plain one" {
   expect key_of("\u{2010}\u{2011}\u{2012}\u{2013}\u{2014}\u{2015}\u{2212}") == "-------"
 }
 
+test "an accent stays with its letter, whatever the case and whatever comes between" {
+  expect key_of("re\u{200b}\u{301}silie\u{ad}\u{301}") == "résilié"
+  expect key_of("ΠΡΩΤΕΙ\u{308}\u{301}ΝΗ") == key_of("πρωτε\u{390}νη")
+  expect key_of("J\u{30c}") == "\u{1f0}"
+
+  folded = fold("E\u{200b}\u{301}\u{200b}x")
+  span = folded.source_span(Span { start: 0, end: "é".size })
+  expect folded.source[span.start..span.end] == "E\u{200b}\u{301}"
+}
+
+test "every character matches its other case, and its parts with invisible ones between" {
+  set_time_limit(120s)
+
+  // The planes above these have only ideographs, tags and private characters.
+  for code in 0..0x20000 {
+    c = Char.of(u32(code)) else continue
+    letter = "{c}"
+    key = key_of(letter)
+    expect c.is_space() or key == fold_letter(letter)
+
+    parts = unicode.nfd(letter).char_list().map(part => "{part}").join("\u{ad}")
+
+    // Unicode pairs I with i, and not with the dotless ı of Turkish.
+    capital = if c == 'ı' { letter } else { unicode.upper(letter) }
+    for spelling in [parts, capital, unicode.lower(letter)] {
+      expect spelling == letter or key_of(spelling) == key
+    }
+  }
+}
+
 test "a span leads back to the characters that it came from" {
   folded = fold("É  \n Maß!")
   expect folded.text == "é mass!"
