@@ -59,9 +59,26 @@ spec fn is_inverted(placements: [Span?], earlier: Int, later: Int) -> Bool {
     and second.start <= first.start
 }
 
+// Whether, of the clauses before `later` in the template, `named` stands last in the draft. If
+// several tie for that, it's the one that the template lists first.
+spec fn stands_last(placements: [Span?], named: Int, later: Int) -> Bool {
+  0 <= named < later <= placements.size
+    and placements[named] is some(last)
+    and (every other in 0..later {
+      if placements[other] is some(span) {
+        span.start < last.start or (span.start == last.start and named <= other)
+      }
+    })
+}
+
 // Returns one violation for each clause that is out of place, in the template's order.
 fn find_violations(placements: [Span?]) -> List<Violation> {
   claim every found in result { is_inverted(placements, found.should_follow, found.clause) }
+  claim every found in result { stands_last(placements, found.should_follow, found.clause) }
+  claim every j in 0..result.size {
+    every i in 0..j { result[i].clause < result[j].clause }
+  }
+
   claim every later in 0..placements.size {
     every earlier in 0..later {
       if is_inverted(placements, earlier, later) {
@@ -74,7 +91,7 @@ fn find_violations(placements: [Span?]) -> List<Violation> {
   var furthest: Mention? = none  // Of the clauses so far, the one that stands last in the draft.
   for clause, placement in placements {
     invariant if furthest is some(last) {
-      last.clause < clause and placements[last.clause] == last.span
+      stands_last(placements, last.clause, clause) and placements[last.clause] == last.span
     }
 
     // This is why one comparison does for all the earlier clauses.
@@ -83,6 +100,8 @@ fn find_violations(placements: [Span?]) -> List<Violation> {
         furthest is some(last) and span.start <= last.span.start
       }
     }
+
+    invariant every found in violations { found.clause < clause }
 
     span = placement else continue
     if furthest is some(last) and span.start <= last.span.start {
@@ -99,6 +118,10 @@ fn find_missing(placements: [Span?]) -> List<Size> {
   claim every clause in result { clause < placements.size and placements[clause] is none }
   claim every clause in 0..placements.size {
     if placements[clause] is none { result.has(clause) }
+  }
+
+  claim every j in 0..result.size {
+    every i in 0..j { result[i] < result[j] }
   }
 
   var missing = List<Size>()
@@ -144,6 +167,24 @@ pub fn judge(clause_count: Size, mentions: [Mention], take forbidden: List<Forbi
         any found in result.violations { found.clause == later }
       }
     }
+  }
+
+  claim every found in result.violations {
+    stands_last(result.placements, found.should_follow, found.clause)
+  }
+
+  // Both lists are in the template's order, so neither has a clause twice.
+  claim every j in 0..result.missing.size {
+    every i in 0..j { result.missing[i] < result.missing[j] }
+  }
+
+  claim every j in 0..result.violations.size {
+    every i in 0..j { result.violations[i].clause < result.violations[j].clause }
+  }
+
+  // Nobody is sent to put a clause after one that they're also told to move.
+  claim every found in result.violations {
+    every other in result.violations { other.clause != found.should_follow }
   }
 
   // Nobody is sent to move a clause that isn't there, or to put it after one that isn't.

@@ -26,6 +26,10 @@ test "a violation names the earlier clause that stands last in the draft" {
 
 test "a tie doesn't increase" { expect violations_of([4, 4]) == [(1, 0)] }
 
+test "of earlier clauses that tie for last, a violation names the first" {
+  expect violations_of([4, 4, 1]) == [(1, 0), (2, 0)]
+}
+
 test "a missing clause is in no violation, and hides none" {
   expect violations_of([none, 1, none, 2]) == []
   expect violations_of([5, none, 1]) == [(2, 0)]
