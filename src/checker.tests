@@ -1,3 +1,4 @@
+import ./model
 import ./rules { Violation }
 
 fn check_draft(template: Str, forbidden: Str, draft: Str) -> Findings {
@@ -43,92 +44,26 @@ test "an empty draft lacks every clause" {
   expect check_draft("A\n- a\nB\n- b", "- c", "").missing == [0, 1]
 }
 
-// A slow model of the spec, over an alphabet so small that phrases keep overlapping.
-
-table Letter | shown: Str {
-  a          | "a"
-  capital_a  | "A"
-  b          | "b"
-  e          | "é"
-  capital_e  | "É"
-  space      | " "
-  line_break | "\n"
-  stop       | "."
-}
-
-table Wording | shown: Str {
-  a           | "a"
-  b           | "B"
-  e           | "É"
-  a_a         | "aa"
-  a_space_a   | "a  A"
-  a_space_b   | "a b"
-  e_stop      | "é."
-  stop_b      | ".b"
-}
-
-fn model_lower(letter: Letter) -> Char {
-  match letter {
-    :a | :capital_a => 'a'
-    :b => 'b'
-    :e | :capital_e => 'é'
-    :space | :line_break => ' '
-    :stop => '.'
+// Returns the bytes that an occurrence covers, once the draft's accents are joined.
+fn span_of(draft: [model.Piece], found: model.Occurrence) -> Span {
+  Span {
+    start: model.joined_text(draft[..found.start]).size,
+    end: model.joined_text(draft[..found.end]).size,
   }
 }
 
-// Returns where the wording ends, if it starts at this letter.
-fn model_match(draft: [Letter], start: Int, wording: Wording) -> Int? {
-  var at = start
-  for c in wording.shown.lower_ascii().replace("É", "é").replace("  ", " ").chars {
-    if at == draft.size or model_lower(draft[at]) != c { return none }
-    at += 1
-    while c == ' ' and at < draft.size and model_lower(draft[at]) == ' ' { at += 1 }
-  }
+test "the checker agrees with the model" (clauses: model.Clauses, parts: List<model.Part>) {
+  draft = model.spell(parts)
+  findings = check_draft(
+    model.template_text(clauses),
+    model.forbidden_text(model.Wording.all),
+    model.draft_text(draft),
+  )
 
-  at
-}
+  expect findings.placements
+    == model.placements(draft, clauses).map(placed => placed.map(found => span_of(draft, found)))
 
-fn model_splits_word(draft: [Letter], at: Int) -> Bool {
-  0 < at < draft.size and draft[at - 1..at + 1].all(each => model_lower(each) is not ' ' | '.')
-}
-
-fn model_offset(draft: [Letter], at: Int) -> Int { draft[..at].sum(letter => letter.shown.size) }
-
-fn model_placement(draft: [Letter], wordings: [Wording]) -> Size? {
-  for start in 0..draft.size {
-    for wording in wordings {
-      end = model_match(draft, start, wording) else continue
-      if not model_splits_word(draft, start) and not model_splits_word(draft, end) {
-        return model_offset(draft, start)
-      }
-    }
-  }
-
-  none
-}
-
-type Clauses = List<(Wording, Wording)> where 1 <= it.size <= 4
-
-test "the checker agrees with the model" (clauses: Clauses, draft: List<Letter>) {
-  var template = ""
-  for index, (first, second) in clauses {
-    template.add("Clause {index}\n- {first.shown}\n- {second.shown}\n")
-  }
-
-  forbidden = Wording.all.map(wording => "- {wording.shown}").join("\n")
-  findings = check_draft(template, forbidden, draft.map(letter => letter.shown).join(""))
-  expect starts(findings)
-    == clauses.map(((first, second)) => model_placement(draft, [first, second]))
-
-  var expected = List<(Int, Int)>()
-  for start in 0..draft.size {
-    for index, wording in Wording.all {
-      if model_match(draft, start, wording) is not none {
-        expected.push((model_offset(draft, start), index))
-      }
-    }
-  }
-
-  expect occurrences(findings) == expected
+  expect findings.forbidden == model.occurrences(draft, model.Wording.all).map(found => {
+    Forbidden { phrase: found.wording, span: span_of(draft, found) }
+  })
 }

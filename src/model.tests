@@ -1,0 +1,153 @@
+// A slow model of the spec, over an alphabet so small that phrases keep overlapping. It calls none
+// of the program's code, and nothing that knows about Unicode.
+
+import sim
+
+// What drafts are made of. `joined` is given if it differs: the piece with its accent joined on.
+pub table Piece  | written: Str     | reads: Str | joined: Str? = none {
+  a              | "a"              | "a"
+  capital_a      | "A"              | "a"
+  b              | "b"              | "b"
+  capital_b      | "B"              | "b"
+  s              | "s"              | "s"
+  sharp_s        | "ß"              | "ss"
+  plain_e        | "e"              | "e"
+  e              | "é"              | "é"
+  capital_e      | "É"              | "é"
+  e_then_accent  | "e\u{301}"       | "é"        | "é"
+  e_kept_apart   | "E\u{ad}\u{301}" | "é"
+  digit          | "1"              | "1"
+  ideograph      | "条"             | "条"
+  space          | " "              | " "
+  tab            | "\t"             | " "
+  no_break_space | "\u{a0}"         | " "
+  lf             | "\n"             | " "
+  cr             | "\r"             | " "
+  cr_lf          | "\r\n"           | " "
+  stop           | "."              | "."
+  apostrophe     | "'"              | "'"
+  curly_single   | "\u{2019}"       | "'"
+  quote          | "\""             | "\""
+  curly_double   | "\u{201c}"       | "\""
+  hyphen         | "-"              | "-"
+  dash           | "\u{2013}"       | "-"
+  soft_hyphen    | "\u{ad}"         | ""
+  zero_width     | "\u{200b}"       | ""
+}
+
+// What the two lists are made of. No two read the same.
+pub table Wording | written: Str | reads: Str {
+  a               | "a"          | "a"
+  b               | "B"          | "b"
+  e               | "É"          | "é"
+  plain_e         | "e"          | "e"
+  s               | "S"          | "s"
+  sharp_s         | "ß"          | "ss"
+  a_a             | "aa"         | "aa"
+  a_s             | "a\u{ad}s"   | "as"
+  a_space_a       | "a  A"       | "a a"
+  a_space_b       | "a b"        | "a b"
+  e_stop          | "e\u{301}."  | "é."
+  stop_b          | ".b"         | ".b"
+  possessive      | "b\u{2019}s" | "b's"
+  quoted          | "\"a\""      | "\"a\""
+  hyphenated      | "a-1"        | "a-1"
+  ideograph       | "条"         | "条"
+}
+
+// Pieces that are drawn one at a time seldom spell a long phrase, so a draft has whole ones too.
+pub type Part = piece(Piece) | wording(Wording)
+
+// Returns a draft, with each wording in a spelling that's chosen at random.
+pub fn spell(parts: [Part]) -> List<Piece> {
+  var draft = List<Piece>()
+  for part in parts {
+    match part {
+      :piece(piece) => draft.push(piece)
+      :wording(wording) => {
+        for c in wording.reads.chars {
+          spellings = Piece.all.filter(piece => piece.reads.starts_with("{c}"))
+          draft.push(sim.one_of(spellings))
+          if c == ' ' and Sim.below(2) == 1 { draft.push(sim.one_of(spellings)) }
+          if Sim.below(6) == 1 { draft.push(:zero_width) }
+        }
+
+        if Sim.below(2) == 1 { draft.push(sim.one_of([Piece.space, :lf, :cr, :cr_lf])) }
+      }
+    }
+  }
+
+  draft
+}
+
+pub fn draft_text(draft: [Piece]) -> Text { draft.map(piece => piece.written).join("") }
+
+pub fn joined_text(draft: [Piece]) -> Text {
+  draft.map(piece => piece.joined else piece.written).join("")
+}
+
+pub type Clauses = List<(Wording, Wording)> where 1 <= it.size <= 4
+
+pub fn template_text(clauses: Clauses) -> Text {
+  var template = ""
+  for index, (first, second) in clauses {
+    template.add("Clause {index}\n- {first.written}\n- {second.written}\n")
+  }
+
+  template
+}
+
+pub fn forbidden_text(forbidden: [Wording]) -> Text {
+  forbidden.map(wording => "- {wording.written}").join("\n")
+}
+
+// A character as it's read, and the index of the piece that it's from.
+data Reading { c: Char, piece: Size }
+
+fn read_draft(draft: [Piece]) -> List<Reading> {
+  var readings = List<Reading>()
+  for piece, each in draft {
+    for c in each.reads.chars {
+      if c != ' ' or readings.last()?.c != ' ' { readings.push(Reading { c, piece }) }
+    }
+  }
+
+  readings
+}
+
+fn splits_word(readings: [Reading], at: Int) -> Bool {
+  0 < at < readings.size and readings[at - 1..at + 1].all(each => each.c is 'a'..='z' | 'é' | '1')
+}
+
+// The pieces from `start` to `end` hold the wording with this index.
+pub data Occurrence { wording: Size, start: Size, end: Size, is_whole_words: Bool }
+
+// Returns every occurrence, in the draft's order, and then in the list's.
+pub fn occurrences(draft: [Piece], wordings: [Wording]) -> List<Occurrence> {
+  readings = read_draft(draft)
+  var found = List<Occurrence>()
+  for at in 0..readings.size {
+    for wording, each in wordings {
+      wanted = each.reads.char_list()
+      here = readings[at..].first_items(wanted.size)
+      if here.map(reading => reading.c) != wanted { continue }
+
+      found.push(Occurrence {
+        wording,
+        start: here[0].piece,
+        end: here[here.size - 1].piece + 1,
+        is_whole_words: not splits_word(readings, at) and not splits_word(readings, at + here.size),
+      })
+    }
+  }
+
+  found.sorted_by(each => (each.start, each.wording))
+}
+
+// Of two phrases that start together, the shorter one is the one that's quoted.
+pub fn placements(draft: [Piece], clauses: Clauses) -> List<Occurrence?> {
+  clauses.map(((first, second)) => {
+    whole = occurrences(draft, [first, second]).filter(found => found.is_whole_words)
+    whole.sorted_by(found => (found.start, found.end)).first()
+  })
+}
