@@ -22,7 +22,7 @@ pub fn on_one_line(text: Str) -> Text {
 fn context_before(text: Str) -> Text {
   near = text.last_bytes(context_bytes)
   line = near.split_in(line_ends).last() else panic("a split has at least one part")
-  if line.size < near.size or near.size == text.size { return line }
+  if line.size == text.size or line_ends.has(text[text.size - line.size - 1]) { return line }
 
   // The first word may have been cut in two.
   (_, whole_words) = line.cut(' ')
@@ -31,8 +31,8 @@ fn context_before(text: Str) -> Text {
 
 fn context_after(text: Str) -> Text {
   near = text.first_bytes(context_bytes)
-  (line, next_line) = near.cut_in(line_ends)
-  if next_line is not none or near.size == text.size { return line }
+  (line, _) = near.cut_in(line_ends)
+  if line.size == text.size or line_ends.has(text[line.size]) { return line }
 
   (whole_words, _) = line.cut_last(' ')
   "{whole_words}…"

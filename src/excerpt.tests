@@ -13,6 +13,11 @@ test "a long line is cut between words" {
     == "…seventeen seventeen seventeen «Term» seventeen seventeen seventeen…"
 }
 
+test "a line that just fits isn't cut" {
+  (before, after) = ("word ".repeat(8), " word".repeat(8))
+  expect quote_between("above\n{before}", "Term", "{after}\nbelow") == "{before}«Term»{after}"
+}
+
 test "a long line without spaces is cut between characters" {
   expect quote_between("条".repeat(50), "保密", "条".repeat(50))
     == "…{"条".repeat(13)}«保密»{"条".repeat(13)}…"
