@@ -1,5 +1,6 @@
 // These tests run the real main on a simulated machine.
 import server/scenarios { CommandResult, run_command, write_file }
+import ./model
 
 fn with_tool(scene: fn()) {
   files: [(Str, [u8])] = [
@@ -96,5 +97,89 @@ test "a second list is refused, and doesn't replace the first" with scenarios {
       expect check_files("{again} draft") == expected
       expect check_files("draft {again}") == expected
     }
+  })
+}
+
+// Each side of the marked words is the rest of their line. Only a long one may be cut, at its far
+// end, and … has to show that. The ^ and $ keep a space at that end, which a cut may leave.
+fn expect_citation(printed: Str, citation: model.Citation) {
+  model.Citation { line, before, words, after } = citation
+  (label, some(quotation)) = printed.cut(':') else panic("this isn't a citation: {printed}")
+  expect label == "    line {line}"
+
+  marked = model.squeezed("«{words}»")
+  (left, some(right)) = quotation.cut_text(marked) else panic("{marked} isn't in {printed}")
+  if left.strip_prefix(" \"…") is some(part) {
+    expect before.size > 40 and model.squeezed("^{before}«").ends_with("{part}«")
+  } else {
+    expect before.size <= 40 and "{left}«" == " \"{model.squeezed("{before}«")}"
+  }
+
+  if right.strip_suffix("…\"") is some(part) {
+    expect after.size > 40 and model.squeezed("»{after}$").starts_with("»{part}")
+  } else {
+    expect after.size <= 40 and "»{right}" == "{model.squeezed("»{after}")}\""
+  }
+}
+
+fn expect_report(draft: [model.Piece], clauses: model.Clauses, forbidden: [model.Wording]) {
+  write_file("template", model.template_text(clauses))
+  write_file("forbidden", model.forbidden_text(forbidden))
+  write_file("draft", model.draft_text(draft))
+  result = check_files("draft")
+
+  expected = model.report(draft, clauses, forbidden)
+  printed = result.stdout.lines()
+  expect printed.size == expected.size
+  for index, line in expected {
+    match line {
+      :exactly(text) => expect printed[index] == text
+      :cites(citation) => expect_citation(printed[index], citation)
+    }
+  }
+
+  expect result.exit_code == if expected.size == 1 { 0 } else { 1 }
+  expect result.stderr == ""
+}
+
+test "the whole report agrees with the model" (
+  clauses: model.Clauses,
+  forbidden: List<model.Wording>,
+  parts: List<model.Part>,
+) with scenarios {
+  draft = model.spell(parts)
+
+  // Most drafts lack a clause, so this one has them all, and may well pass.
+  complete =
+    model.spell(clauses.flat_map(((first, _)) => [model.Part.wording(first), :piece(:lf)])) + draft
+
+  // And most lines are too short to be cut.
+  one_line = (draft + complete).filter(piece => not model.ends_line(piece))
+  with_tool(() => {
+    expect_report(draft, clauses, forbidden)
+    expect_report(complete, clauses, forbidden)
+    expect_report(one_line, clauses, forbidden)
+  })
+}
+
+table Sample | file: Str | exit_code: u8 | heading: Str {
+  good       | "good"    | 0             | "good: PASS"
+  bad        | "bad"     | 1             | "bad: FAIL, 2 problems"
+  absent     | "none"    | 2             | "none: NOT CHECKED, no such file or folder"
+  binary     | "binary"  | 2             | "binary: NOT CHECKED, it isn't plain text in UTF-8, so save it as that"
+}
+
+type Batch = List<Sample> where 1 <= it.size <= 8
+
+test "a draft's report doesn't depend on the others, and the worst sets the exit code" (
+  batch: Batch,
+) with scenarios {
+  with_tool(() => {
+    write_file("binary", "Term\0Governing law")
+    result = check_files(batch.map(sample => sample.file).join(" "))
+    expect result.stdout == batch.map(sample => check_files(sample.file).stdout).join("")
+    expect result.stdout.lines().filter(line => not line.starts_with(" "))
+      == batch.map(sample => sample.heading)
+    expect result.exit_code == batch.map(sample => sample.exit_code).max()
   })
 }

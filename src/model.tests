@@ -151,3 +151,87 @@ pub fn placements(draft: [Piece], clauses: Clauses) -> List<Occurrence?> {
     whole.sorted_by(found => (found.start, found.end)).first()
   })
 }
+
+// Returns each violation as (clause, the clause that it should follow).
+pub fn violations(placed: [Occurrence?]) -> List<(Int, Int)> {
+  var found = List<(Int, Int)>()
+  for clause, placement in placed {
+    here = placement else continue
+    starts = placed[..clause].map(earlier => Int(earlier?.start else -1))
+    if starts.max() is some(last) and here.start <= last {
+      found.push((clause, starts.find(last) else panic("the largest is in the list")))
+    }
+  }
+
+  found
+}
+
+// What a report has to show of an occurrence. `before` and `after` are the rest of its lines.
+pub data Citation { line: Int, before: Text, words: Text, after: Text }
+
+pub fn ends_line(piece: Piece) -> Bool { piece is :lf | :cr | :cr_lf }
+
+pub fn citation(draft: [Piece], found: Occurrence) -> Citation {
+  var line = 1, line_start = 0, line_end = Int(found.end)
+  for at, piece in draft[..found.start] {
+    if not ends_line(piece) { continue }
+    line_start = at + 1
+    if not (piece is :cr and draft[at + 1] is :lf) { line += 1 }
+  }
+
+  while line_end < draft.size and not ends_line(draft[line_end]) { line_end += 1 }
+
+  Citation {
+    line,
+    before: joined_text(draft[line_start..found.start]),
+    words: joined_text(draft[found.start..found.end]),
+    after: joined_text(draft[found.end..line_end]),
+  }
+}
+
+// Returns the text with one space for each run of whitespace, and none at its ends.
+pub fn squeezed(text: Str) -> Text { text.replace("\u{a0}", " ").words().list().join(" ") }
+
+pub type ReportLine = exactly(Text) | cites(Citation)
+
+// Returns the lines of the report on a draft that's called "draft".
+pub fn report(draft: [Piece], clauses: Clauses, listed: [Wording]) -> List<ReportLine> {
+  placed = placements(draft, clauses)
+  var lines = List<ReportLine>(), problems = 0
+  for clause, (first, second) in clauses {
+    if placed[clause] is not none { continue }
+    problems += 1
+    lines.push(:exactly("  missing: \"Clause {clause}\""))
+    lines.push(:exactly("    looked for {in_quotes(first)} or {in_quotes(second)}"))
+  }
+
+  for (clause, earlier) in violations(placed) {
+    (some(here), some(there)) = (placed[clause], placed[earlier]) else panic("both are placed")
+    tie = if here.start == there.start { ", but both start at the same words" } else { "" }
+    problems += 1
+    lines.push(
+      :exactly("  out of order: \"Clause {clause}\" should follow \"Clause {earlier}\"{tie}")
+    )
+    lines.push(:cites(citation(draft, here)))
+    lines.push(:cites(citation(draft, there)))
+  }
+
+  var forbidden = List<Wording>()
+  for wording in listed { forbidden.push_unique(wording) }
+  for found in occurrences(draft, forbidden) {
+    problems += 1
+    lines.push(:exactly("  forbidden: {in_quotes(forbidden[found.wording])}"))
+    lines.push(:cites(citation(draft, found)))
+  }
+
+  verdict: Text = match problems {
+    0 => "PASS"
+    1 => "FAIL, 1 problem"
+    else => "FAIL, {problems.with_commas()} problems"
+  }
+
+  lines.insert(0, :exactly("draft: {verdict}"))
+  lines
+}
+
+fn in_quotes(wording: Wording) -> Text { "\"{squeezed(wording.written)}\"" }
