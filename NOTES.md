@@ -17,6 +17,7 @@
 
 ## Other rules
 - Two clauses that start at the same character don't increase, so the later one in the template is out of order, and only the first is ever named as the one to follow. Two on one line are ordered by where they stand in it.
+- If two of a clause's phrases start at its placement, the shorter one is quoted.
 - A forbidden phrase that's listed twice is reported once for each occurrence. The forbidden list may be empty, but a template may not, and no two of its clauses may have the same name.
 - A phrase's case is ignored by Unicode's default rules, so ß matches ss, and the Turkish İ and ı don't match i.
 - A line ends with LF, CR LF or a lone CR.

@@ -1,17 +1,17 @@
 // Finds every phrase of a policy in a draft, in one pass, and has the rules judge what was found.
 
-import extra/multi_search
 import ./folding { Folded }
 import ./policy { Policy }
 import ./rules { Findings, Forbidden, Mention, Span }
+import ./search { Index }
 
 // What it means to find a phrase. Each case holds an index into one of the policy's lists.
 type Role = clause(Size) | forbidden(Size)
 
 pub type Checker {
   pub readonly policy: Policy,
-  searcher: multi_search.Searcher,
-  // For each of the searcher's needles. Two clauses, or both lists, may have the same phrase.
+  index: Index,
+  // For each of the index's keys. Two clauses, or both lists, may have the same phrase.
   roles: List<List<Role>>,
 }
 
@@ -27,20 +27,17 @@ pub fn Checker.new(take policy: Policy) -> Checker {
     roles.get_or_insert(phrase.key, []).push(:forbidden(index))
   }
 
-  // The searcher can only ignore the case of ASCII letters, so folding does that for all of them.
-  keys = roles.keys()
-  searcher = multi_search.compile(keys.map(key => key.bytes), :overlapping, ignore_case: false)
-    else fail TooManyPhrases {}
-  Checker { policy, searcher, roles: roles.values() }
+  index = Index.of(roles.keys()) else fail TooManyPhrases {}
+  Checker { policy, index, roles: roles.values() }
 }
 
 // The spans in the result are in `draft.source`, and the forbidden phrases are in its order.
 pub fn Checker.check(self, draft: Folded) -> Findings {
   var mentions = List<Mention>(), forbidden = List<Forbidden>()
-  @searcher.each_end(draft.text, (end, needle) => {
-    found = Span { start: end - @searcher.needle_size(needle), end }
+  for hit in @index.find_all(draft.text) {
+    found = Span { start: hit.start, end: hit.start + @index.keys[hit.key].size }
     span = draft.source_span(found)
-    for role in @roles[needle] {
+    for role in @roles[hit.key] {
       match role {
         :clause(clause) => if draft.is_whole_words(found) {
           mentions.push(Mention { clause, span })
@@ -48,7 +45,7 @@ pub fn Checker.check(self, draft: Folded) -> Findings {
         :forbidden(phrase) => forbidden.push(Forbidden { phrase, span })
       }
     }
-  })
+  }
 
   forbidden.sort_by(found => (found.span.start, found.phrase))
   rules.judge(@policy.clauses.size, mentions, forbidden)

@@ -37,6 +37,7 @@ spec fn is_earliest(placement: Span?, clause: Int, mentions: [Mention]) -> Bool 
 }
 
 // Returns each clause's placement, or none for a missing one. The mentions may be in any order.
+// Of two that start together, the shorter one is kept.
 fn place(clause_count: Size, mentions: [Mention]) -> List<Span?> {
   require every mention in mentions { mention.clause < clause_count }
   claim result.size == clause_count
@@ -44,8 +45,13 @@ fn place(clause_count: Size, mentions: [Mention]) -> List<Span?> {
 
   var placements: List<Span?> = List.filled(clause_count, none)
   for mention in mentions {
-    if placements[mention.clause] is some(best) and best.start <= mention.span.start { continue }
-    placements[mention.clause] = mention.span
+    span = mention.span
+    if placements[mention.clause] is some(best)
+        and (best.start, best.end) <= (span.start, span.end) {
+      continue
+    }
+
+    placements[mention.clause] = span
   }
 
   placements
