@@ -31,17 +31,14 @@ pub fn Checker.new(take policy: Policy) -> Checker {
   Checker { policy, index, roles: roles.values() }
 }
 
-// The spans in the result are in `draft.source`, and the forbidden phrases are in its order.
+// The spans in the result are in `draft.text`, and the forbidden phrases are in its order.
 pub fn Checker.check(self, draft: Folded) -> Findings {
   var mentions = List<Mention>(), forbidden = List<Forbidden>()
   for hit in @index.find_all(draft.text) {
-    found = Span { start: hit.start, end: hit.start + @index.keys[hit.key].size }
-    span = draft.source_span(found)
+    span = Span { start: hit.start, end: hit.start + @index.keys[hit.key].size }
     for role in @roles[hit.key] {
       match role {
-        :clause(clause) => if draft.is_whole_words(found) {
-          mentions.push(Mention { clause, span })
-        }
+        :clause(clause) => if draft.is_whole_words(span) { mentions.push(Mention { clause, span }) }
         :forbidden(phrase) => forbidden.push(Forbidden { phrase, span })
       }
     }

@@ -1,18 +1,36 @@
 import ./model
 import ./rules { Violation }
 
-fn check_draft(template: Str, forbidden: Str, draft: Str) -> Findings {
-  clauses = policy.parse_template(template)
-  checker = Checker(Policy { clauses, forbidden: policy.parse_forbidden(forbidden) })
-  checker.check(folding.fold(draft))
+// The findings, with their spans led back to the draft as it was written.
+data Checked {
+  placements: List<Span?>,
+  missing: List<Size>,
+  violations: List<Violation>,
+  forbidden: List<Forbidden>,
 }
 
-fn starts(findings: Findings) -> List<Size?> {
+fn check_draft(template: Str, forbidden: Str, text: Str) -> Checked {
+  clauses = policy.parse_template(template)
+  checker = Checker(Policy { clauses, forbidden: policy.parse_forbidden(forbidden) })
+  draft = folding.fold(text)
+  findings = checker.check(draft)
+  Checked {
+    placements: findings.placements.map(placed => placed.map(span => draft.source_span(span))),
+    missing: findings.missing,
+    violations: findings.violations,
+    forbidden: findings.forbidden.map(found => Forbidden {
+      ..found,
+      span: draft.source_span(found.span),
+    }),
+  }
+}
+
+fn starts(findings: Checked) -> List<Size?> {
   findings.placements.map(placement => placement?.start)
 }
 
 // Returns each occurrence as (start, phrase).
-fn occurrences(findings: Findings) -> List<(Int, Int)> {
+fn occurrences(findings: Checked) -> List<(Int, Int)> {
   findings.forbidden.map(found => (Int(found.span.start), Int(found.phrase)))
 }
 

@@ -63,7 +63,7 @@ fn check_draft(firm: Checker, file: cli.File) -> (Outcome, Text) {
   draft = folding.fold(text)
   findings = firm.check(draft)
   outcome: Outcome = if findings.is_pass() { :passed } else { :failed }
-  (outcome, report.describe(file.text(), draft.source, firm.policy, findings))
+  (outcome, report.describe(file.text(), draft, firm.policy, findings))
 }
 
 fn exit_code(outcomes: [Outcome]) -> u8 {

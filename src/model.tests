@@ -141,7 +141,7 @@ pub fn occurrences(draft: [Piece], wordings: [Wording]) -> List<Occurrence> {
     }
   }
 
-  found.sorted_by(each => (each.start, each.wording))
+  found
 }
 
 // Of two phrases that start together, the shorter one is the one that's quoted.

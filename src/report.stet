@@ -2,15 +2,15 @@
 
 import printf
 import ./excerpt
+import ./folding { Folded }
 import ./lines { Lines }
 import ./policy { Clause, Policy }
 import ./rules { Findings, Span, Violation }
 
-// `source` is the text that the findings' spans are in.
-pub fn describe(name: Str, source: Str, policy: Policy, findings: Findings) -> Text {
+pub fn describe(name: Str, folded: Folded, policy: Policy, findings: Findings) -> Text {
   if findings.is_pass() { return heading(name, "PASS") }
 
-  draft = Draft { source, lines: Lines(source) }
+  draft = Draft { folded, lines: Lines(folded.source) }
   var report = heading(name, "FAIL, {findings.problem_count().with_noun("problem", "problems")}")
   for clause in findings.missing { report.add(describe_missing(policy.clauses[clause])) }
   for violation in findings.violations {
@@ -31,10 +31,11 @@ fn heading(name: Str, verdict: Str) -> Text { "{printf.replace_control_chars(nam
 
 fn quoted(wording: Str) -> Text { "\"{excerpt.on_one_line(wording)}\"" }
 
-type Draft { source: Str, lines: Lines }
+type Draft { folded: read Folded, lines: Lines }
 
-fn Draft.cite(self, span: Span) -> Text {
-  "    line {@lines.number_at(span.start)}: \"{excerpt.quote(@source, span)}\"\n"
+fn Draft.cite(self, found: Span) -> Text {
+  span = @folded.source_span(found)
+  "    line {@lines.number_at(span.start)}: \"{excerpt.quote(@folded.source, span)}\"\n"
 }
 
 fn describe_missing(clause: Clause) -> Text {

@@ -1,5 +1,4 @@
 import ./checker { Checker }
-import ./folding
 
 fn report_on(draft: Str, name: Str = "draft") -> Text {
   firm = Policy {
@@ -10,7 +9,7 @@ fn report_on(draft: Str, name: Str = "draft") -> Text {
   }
 
   folded = folding.fold(draft)
-  describe(name, folded.source, firm, Checker(firm).check(folded))
+  describe(name, folded, firm, Checker(firm).check(folded))
 }
 
 test "a pass is one line, whatever the draft is called" {

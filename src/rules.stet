@@ -1,7 +1,7 @@
 // Decides what is wrong with a draft, given where each phrase occurs in it. A clause is known here
 // only by its index in the template.
 
-// A range of bytes in a draft.
+// A range of bytes in a draft. In findings, that is its folded text.
 pub data Span { start: Size, end: Size }
 
 // An occurrence of one of a clause's accepted phrases.
