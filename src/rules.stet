@@ -13,12 +13,51 @@ pub data Violation { clause: Size, should_follow: Size }
 // An occurrence of the forbidden phrase with this index.
 pub data Forbidden { phrase: Size, span: Span }
 
-pub data Findings {
-  placements: List<Span?>,
-  missing: List<Size>,
-  violations: List<Violation>,
-  forbidden: List<Forbidden>,
+// Only `judge` makes these, so whoever gets one can rely on its claims.
+pub type Findings {
+  pub readonly placements: List<Span?>,
+  pub readonly missing: List<Size>,
+  pub readonly violations: List<Violation>,
+  pub readonly forbidden: List<Forbidden>,
 }
+  // The missing clauses are exactly those that aren't placed.
+  claim every clause in @missing { clause < @placements.size }
+  claim every clause in 0..@placements.size {
+    @missing.has(clause) == (@placements[clause] is none)
+  }
+
+  // Every violation is real, and every clause that is out of place has one.
+  claim every found in @violations {
+    is_inverted(@placements, found.should_follow, found.clause)
+      and stands_last(@placements, found.should_follow, found.clause)
+  }
+
+  claim every later in 0..@placements.size {
+    every earlier in 0..later {
+      if is_inverted(@placements, earlier, later) {
+        any found in @violations { found.clause == later }
+      }
+    }
+  }
+
+  // Both lists are in the template's order, so neither has a clause twice.
+  claim every j in 0..@missing.size {
+    every i in 0..j { @missing[i] < @missing[j] }
+  }
+
+  claim every j in 0..@violations.size {
+    every i in 0..j { @violations[i].clause < @violations[j].clause }
+  }
+
+  // Nobody is sent to put a clause after one that they're also told to move.
+  claim every found in @violations {
+    every other in @violations { other.clause != found.should_follow }
+  }
+
+  // Nobody is sent to move a clause that isn't there, or to put it after one that isn't.
+  claim every found in @violations {
+    not @missing.has(found.clause) and not @missing.has(found.should_follow)
+  }
 
 pub fn Findings.problem_count(self) -> Int { @missing.size + @violations.size + @forbidden.size }
 
@@ -139,7 +178,7 @@ fn find_missing(placements: [Span?]) -> List<Size> {
 }
 
 // Whether every clause is placed, each one further on than the one before.
-spec fn is_complete_and_increasing(placements: [Span?]) -> Bool {
+pub spec fn is_complete_and_increasing(placements: [Span?]) -> Bool {
   (every placement in placements { placement is not none })
     and (every clause in 1..placements.size {
       placements[clause - 1] is some(first)
@@ -157,45 +196,8 @@ pub fn judge(clause_count: Size, mentions: [Mention], take forbidden: List<Forbi
   claim result.forbidden == old forbidden
 
   // The missing clauses are exactly those that the draft never mentions.
-  claim every clause in result.missing { clause < clause_count }
   claim every clause in 0..clause_count {
     result.missing.has(clause) == (every mention in mentions { mention.clause != clause })
-  }
-
-  // Every violation is real, and every clause that is out of place has one.
-  claim every found in result.violations {
-    is_inverted(result.placements, found.should_follow, found.clause)
-  }
-
-  claim every later in 0..clause_count {
-    every earlier in 0..later {
-      if is_inverted(result.placements, earlier, later) {
-        any found in result.violations { found.clause == later }
-      }
-    }
-  }
-
-  claim every found in result.violations {
-    stands_last(result.placements, found.should_follow, found.clause)
-  }
-
-  // Both lists are in the template's order, so neither has a clause twice.
-  claim every j in 0..result.missing.size {
-    every i in 0..j { result.missing[i] < result.missing[j] }
-  }
-
-  claim every j in 0..result.violations.size {
-    every i in 0..j { result.violations[i].clause < result.violations[j].clause }
-  }
-
-  // Nobody is sent to put a clause after one that they're also told to move.
-  claim every found in result.violations {
-    every other in result.violations { other.clause != found.should_follow }
-  }
-
-  // Nobody is sent to move a clause that isn't there, or to put it after one that isn't.
-  claim every found in result.violations {
-    not result.missing.has(found.clause) and not result.missing.has(found.should_follow)
   }
 
   // A lawyer is never handed a draft that mentions a clause before the one that it should follow.
