@@ -3,44 +3,177 @@
 import ./folding { Folded }
 import ./policy { Policy }
 import ./rules { Findings, Forbidden, Mention, Span }
-import ./search { Index }
+import ./search { Hit, Index }
 
 // What it means to find a phrase. Each case holds an index into one of the policy's lists.
 type Role = clause(Size) | forbidden(Size)
 
+// Whether the policy gives this role to a phrase with this key.
+spec fn has_role(policy: Policy, key: Str, role: Role) -> Bool {
+  match role {
+    :clause(clause) => clause < policy.clauses.size
+      and (any phrase in policy.clauses[clause].phrases { phrase.key == key })
+    :forbidden(phrase) => phrase < policy.forbidden.size and policy.forbidden[phrase].key == key
+  }
+}
+
+spec fn has_no_repeat<T: Exact + Equal>(items: [T]) -> Bool {
+  every j in 0..items.size {
+    every i in 0..j { items[i] != items[j] }
+  }
+}
+
 pub type Checker {
   pub readonly policy: Policy,
   index: Index,
-  // For each of the index's keys. Two clauses, or both lists, may have the same phrase.
-  roles: List<List<Role>>,
+  // Two clauses, or both lists, may have the same phrase.
+  roles: Map<Text, List<Role>>,
+}
+  claim @index.keys == @roles.keys()
+  claim are_roles_of(@policy, @roles)
+
+// Whether `roles` has the key of each of the policy's phrases, with all its roles and no others.
+spec fn are_roles_of(policy: Policy, roles: Map<Text, List<Role>>) -> Bool {
+  (every key, listed in roles {
+    has_no_repeat(listed) and (every role in listed { has_role(policy, key, role) })
+  })
+    and (every clause in 0..policy.clauses.size {
+      every phrase in policy.clauses[clause].phrases { lists(roles, phrase.key, :clause(clause)) }
+    })
+    and (every phrase in 0..policy.forbidden.size {
+      lists(roles, policy.forbidden[phrase].key, :forbidden(phrase))
+    })
+}
+
+spec fn lists(roles: Map<Text, List<Role>>, key: Str, role: Role) -> Bool {
+  roles.get(key) is some(listed) and listed.has(role)
 }
 
 pub data TooManyPhrases {}
 
-pub fn Checker.new(take policy: Policy) -> Checker {
+fn roles_by_key(policy: Policy) -> Map<Text, List<Role>> {
+  claim are_roles_of(policy, result)
+  claim every key, _ in result { not key.is_empty() }
+
   var roles = Map<Text, List<Role>>()
   for index, clause in policy.clauses {
-    for phrase in clause.phrases { roles.get_or_insert(phrase.key, []).push(:clause(index)) }
+    for phrase in clause.phrases {
+      roles.get_or_insert(phrase.key, []).push_unique(:clause(index))
+    }
   }
 
   for index, phrase in policy.forbidden {
-    roles.get_or_insert(phrase.key, []).push(:forbidden(index))
+    roles.get_or_insert(phrase.key, []).push_unique(:forbidden(index))
   }
 
+  roles
+}
+
+pub fn Checker.new(take policy: Policy) -> Checker {
+  claim if succeeds { result.policy == old policy }
+
+  roles = roles_by_key(policy)
   index = Index.of(roles.keys()) else fail TooManyPhrases {}
-  Checker { policy, index, roles: roles.values() }
+  Checker { policy, index, roles }
+}
+
+// A phrase with this role is at `span`.
+data Sighting { role: Role, span: Span }
+
+// Whether `span` holds a phrase that has this role.
+spec fn is_at(policy: Policy, text: Str, role: Role, span: Span) -> Bool {
+  match role {
+    :clause(clause) => clause < policy.clauses.size
+      and (any phrase in policy.clauses[clause].phrases { holds(text, span, phrase.key) })
+    :forbidden(phrase) =>
+      phrase < policy.forbidden.size and holds(text, span, policy.forbidden[phrase].key)
+  }
+}
+
+spec fn holds(text: Str, span: Span, key: Str) -> Bool {
+  span.end == span.start + key.size and appears_at(text, key, span.start)
+}
+
+spec fn Checker.covers(self, hit: Hit, span: Span) -> Bool {
+  hit.key < @index.keys.size
+    and span.start == hit.start
+    and span.end == hit.start + @index.keys[hit.key].size
+}
+
+fn Checker.sightings_of(self, text: Str, hit: Hit) -> List<Sighting> {
+  proved require @index.occurs(text, hit.key, hit.start)
+  claim every found in result {
+    @covers(hit, found.span) and is_at(@policy, text, found.role, found.span)
+  }
+
+  claim every found: Sighting {
+    if @covers(hit, found.span) and is_at(@policy, text, found.role, found.span) {
+      result.has(found)
+    }
+  }
+
+  claim has_no_repeat(result)
+
+  key = @index.keys[hit.key]
+  span = Span { start: hit.start, end: hit.start + key.size }
+  @roles[key].map(role => Sighting { role, span })
+}
+
+fn Checker.find_phrases(self, text: Str) -> List<Sighting> {
+  claim every found in result { is_at(@policy, text, found.role, found.span) }
+  claim every found: Sighting {
+    if is_at(@policy, text, found.role, found.span) { result.has(found) }
+  }
+
+  claim has_no_repeat(result)
+
+  hits = @index.find_all(text)
+  var sightings = List<Sighting>()
+  for done, hit in hits {
+    invariant every found in sightings {
+      any i in 0..done { @covers(hits[i], found.span) }
+    }
+
+    invariant every found: Sighting {
+      every i in 0..done {
+        if @covers(hits[i], found.span) and is_at(@policy, text, found.role, found.span) {
+          sightings.has(found)
+        }
+      }
+    }
+
+    invariant has_no_repeat(sightings)
+
+    prove every i in 0..done {
+      hits[i].start != hit.start or @index.keys[hits[i].key].size != @index.keys[hit.key].size
+    }
+
+    sightings.append(@sightings_of(text, hit))
+  }
+
+  prove every found: Sighting {
+    if is_at(@policy, text, found.role, found.span) {
+      any hit in hits { @covers(hit, found.span) }
+    }
+  } by {
+    prove any key in 0..@index.keys.size { holds(text, found.span, @index.keys[key]) }
+    prove every key in 0..@index.keys.size {
+      if holds(text, found.span, @index.keys[key]) {
+        hits.has(Hit { key, start: found.span.start })
+      }
+    }
+  }
+
+  sightings
 }
 
 // The spans in the result are in `draft.text`, and the forbidden phrases are in its order.
 pub fn Checker.check(self, draft: Folded) -> Findings {
   var mentions = List<Mention>(), forbidden = List<Forbidden>()
-  for hit in @index.find_all(draft.text) {
-    span = Span { start: hit.start, end: hit.start + @index.keys[hit.key].size }
-    for role in @roles[hit.key] {
-      match role {
-        :clause(clause) => if draft.is_whole_words(span) { mentions.push(Mention { clause, span }) }
-        :forbidden(phrase) => forbidden.push(Forbidden { phrase, span })
-      }
+  for Sighting { role, span } in @find_phrases(draft.text) {
+    match role {
+      :clause(clause) => if draft.is_whole_words(span) { mentions.push(Mention { clause, span }) }
+      :forbidden(phrase) => forbidden.push(Forbidden { phrase, span })
     }
   }
 
