@@ -167,16 +167,115 @@ fn Checker.find_phrases(self, text: Str) -> List<Sighting> {
   sightings
 }
 
-// The spans in the result are in `draft.text`, and the forbidden phrases are in its order.
-pub fn Checker.check(self, draft: Folded) -> Findings {
-  var mentions = List<Mention>(), forbidden = List<Forbidden>()
-  for Sighting { role, span } in @find_phrases(draft.text) {
-    match role {
-      :clause(clause) => if draft.is_whole_words(span) { mentions.push(Mention { clause, span }) }
-      :forbidden(phrase) => forbidden.push(Forbidden { phrase, span })
+// Returns the mentions of clauses, which have to be whole words.
+fn mentions_among(sightings: [Sighting], draft: Folded) -> List<Mention> {
+  claim every mention in result {
+    sightings.has(Sighting { role: :clause(mention.clause), span: mention.span })
+      and draft.is_whole_words(mention.span)
+  }
+
+  claim every found in sightings {
+    if found.role is :clause(clause) and draft.is_whole_words(found.span) {
+      result.has(Mention { clause, span: found.span })
+    }
+  }
+
+  var mentions = List<Mention>()
+  for Sighting { role, span } in sightings {
+    if role is :clause(clause) and draft.is_whole_words(span) {
+      mentions.push(Mention { clause, span })
+    }
+  }
+
+  mentions
+}
+
+// Returns the forbidden phrases, in the draft's order.
+fn forbidden_among(sightings: [Sighting]) -> List<Forbidden> {
+  proved require has_no_repeat(sightings)
+  claim every found in result {
+    sightings.has(Sighting { role: :forbidden(found.phrase), span: found.span })
+  }
+
+  claim every found in sightings {
+    if found.role is :forbidden(phrase) { result.has(Forbidden { phrase, span: found.span }) }
+  }
+
+  claim has_no_repeat(result)
+  claim is_in_order(result)
+
+  var forbidden = List<Forbidden>()
+  for done, sighting in sightings {
+    invariant every found in forbidden {
+      sightings[..done].has(Sighting { role: :forbidden(found.phrase), span: found.span })
+    }
+
+    invariant has_no_repeat(forbidden)
+
+    if sighting.role is :forbidden(phrase) {
+      forbidden.push(Forbidden { phrase, span: sighting.span })
     }
   }
 
   forbidden.sort_by(found => (found.span.start, found.phrase))
-  rules.judge(@policy.clauses.size, mentions, forbidden)
+  forbidden
+}
+
+spec fn is_in_order(forbidden: [Forbidden]) -> Bool {
+  every j in 0..forbidden.size {
+    every i in 0..j { forbidden[i].span.start <= forbidden[j].span.start }
+  }
+}
+
+// The spans in the result are in `draft.text`.
+pub fn Checker.check(self, draft: Folded) -> Findings {
+  // A clause is placed at the first of its phrases that stands as whole words, if there is one.
+  claim result.placements.size == @policy.clauses.size
+  claim every clause in 0..@policy.clauses.size {
+    if result.placements[clause] is some(span) {
+      is_at(@policy, draft.text, :clause(clause), span) and draft.is_whole_words(span)
+    }
+  }
+
+  claim every clause in 0..@policy.clauses.size {
+    every span: Span {
+      if is_at(@policy, draft.text, :clause(clause), span) and draft.is_whole_words(span) {
+        result.placements[clause] is some(placed) and placed.start <= span.start
+      }
+    }
+  }
+
+  // The forbidden phrases are listed wherever they occur and nowhere else, once, and in order.
+  claim every found: Forbidden {
+    result.forbidden.has(found) == is_at(@policy, draft.text, :forbidden(found.phrase), found.span)
+  }
+
+  claim has_no_repeat(result.forbidden) and is_in_order(result.forbidden)
+  claim result.is_pass()
+    == (rules.is_complete_and_increasing(result.placements) and result.forbidden.is_empty())
+
+  // A lawyer is never handed a draft that has a forbidden phrase, or no sign of a required clause.
+  claim if result.is_pass() {
+    every phrase in @policy.forbidden { not draft.text.contains(phrase.key) }
+  }
+
+  claim if result.is_pass() {
+    every clause in @policy.clauses {
+      any phrase in clause.phrases { draft.text.contains(phrase.key) }
+    }
+  }
+
+  sightings = @find_phrases(draft.text)
+  prove every phrase in 0..@policy.forbidden.size {
+    every start in 0..=draft.text.size {
+      if appears_at(draft.text, @policy.forbidden[phrase].key, start) {
+        sightings.has(Sighting {
+          role: :forbidden(phrase),
+          span: Span { start, end: start + @policy.forbidden[phrase].key.size },
+        })
+      }
+    }
+  }
+
+  rules.judge(@policy.clauses.size, mentions_among(sightings, draft), forbidden_among(sightings))
 }

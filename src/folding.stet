@@ -107,6 +107,9 @@ pub fn Folded.is_whole_words(self, span: Span) -> Bool {
 }
 
 fn is_inside_word(text: Str, at: Size) -> Bool {
+  require at <= text.size
+
+  if not text.is_boundary(at) { return true }  // It's even inside a character.
   var before = text[..at], after = text[at..]
   left = before.next_back() else return false
   right = after.next_char() else return false

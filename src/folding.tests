@@ -84,4 +84,5 @@ test "whole words" {
   expect not has_whole("Terms", "term")
   expect not has_whole("éterm", "term")
   expect not has_whole("11. Term", "1. term")
+  expect not fold("条").is_whole_words(Span { start: 0, end: 1 })
 }
