@@ -1,18 +1,43 @@
 // Numbers the lines of a text. A line ends with LF, CR LF or a lone CR, as it does in an editor.
 
-pub type Lines { starts: List<Size> }
+pub type Lines { pub readonly text: Str, starts: List<Size> }
+  claim every j in 0..@starts.size {
+    every i in 0..j { @starts[i] < @starts[j] }
+  }
+  claim every offset in 0..=@text.size {
+    @starts.count(start => start <= offset) == 1 + endings_before(@text, offset)
+  }
+
+// The number of line endings that are complete before this offset.
+pub spec fn endings_before(text: [u8], offset: Int) -> Int {
+  if offset <= 0 or offset > text.size { return 0 }
+  is_cr_lf = appears_at(text, "\r\n", offset - 1)
+  endings_before(text, offset - 1)
+    + if text[offset - 1] is '\r' | '\n' and not is_cr_lf { 1 } else { 0 }
+}
 
 pub fn Lines.new(text: Str) -> Lines {
+  claim result.text == text
+
   var starts: List<Size> = [0]
   for at, byte in text.bytes {
+    invariant starts.size == 1 + endings_before(text, at)
+    invariant every start in starts { start <= at }
+    invariant every offset in 0..=at {
+      starts.count(start => start <= offset) == 1 + endings_before(text, offset)
+    }
+
     if byte == '\n' or (byte == '\r' and text.get(at + 1) != '\n') { starts.push(at + 1) }
   }
 
-  Lines { starts }
+  Lines { text, starts }
 }
 
 // Returns the number of the line that holds the byte at this offset. The first line is 1.
 pub fn Lines.number_at(self, offset: Size) -> Int {
+  require offset <= @text.size
+  claim result == 1 + endings_before(@text, offset)
+
   @starts.partition_point(start => start <= offset)
 }
 
