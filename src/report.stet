@@ -4,25 +4,57 @@ import printf
 import ./excerpt
 import ./folding { Folded }
 import ./lines { Lines }
-import ./policy { Clause, Policy }
-import ./rules { Findings, Span, Violation }
+import ./policy { Clause, Phrase, Policy }
+import ./rules { Findings, Forbidden, Span, Violation }
 
 pub fn describe(name: Str, folded: Folded, policy: Policy, findings: Findings) -> Text {
+  claim if findings.is_pass() { result == heading(name, "PASS") }
+
+  // The heading counts the entries that follow it, and nothing else is printed.
+  claim if not findings.is_pass() {
+    spec entries = describe_problems(folded, policy, findings)
+    result == failure_heading(name, entries.size) + entries.join("")
+  }
+
   if findings.is_pass() { return heading(name, "PASS") }
 
-  draft = Draft { folded, lines: Lines(folded.source) }
-  var report = heading(name, "FAIL, {findings.problem_count().with_noun("problem", "problems")}")
-  for clause in findings.missing { report.add(describe_missing(policy.clauses[clause])) }
-  for violation in findings.violations {
-    report.add(describe_violation(draft, policy.clauses, findings.placements, violation))
-  }
-
-  for found in findings.forbidden {
-    report.add("  forbidden: {quoted(policy.forbidden[found.phrase].wording)}\n")
-    report.add(draft.cite(found.span))
-  }
-
+  var report = failure_heading(name, findings.problem_count())
+  report.add(describe_problems(folded, policy, findings).join(""))
   report
+}
+
+// Returns one entry for each finding: the missing clauses, the violations and then the phrases.
+fn describe_problems(folded: Folded, policy: Policy, findings: Findings) -> List<Text> {
+  claim result.size == findings.missing.size + findings.violations.size + findings.forbidden.size
+  claim every i, clause in findings.missing {
+    result[i] == describe_missing(policy.clauses[clause])
+  }
+
+  claim every i, violation in findings.violations {
+    result[findings.missing.size + i]
+      == describe_violation(Draft(folded), policy.clauses, findings.placements, violation)
+  }
+
+  claim every i, found in findings.forbidden {
+    result[findings.missing.size + findings.violations.size + i]
+      == describe_forbidden(Draft(folded), policy.forbidden, found)
+  }
+
+  draft = Draft(folded)
+  var entries = findings.missing.map(clause => describe_missing(policy.clauses[clause]))
+  entries.append(
+    findings.violations.map(
+      violation => describe_violation(draft, policy.clauses, findings.placements, violation)
+    )
+  )
+  entries.append(
+    findings.forbidden.map(found => describe_forbidden(draft, policy.forbidden, found))
+  )
+  entries
+}
+
+fn failure_heading(name: Str, problem_count: Int) -> Text {
+  heading(name, "FAIL, {problem_count.with_noun("problem", "problems")}")
 }
 
 pub fn not_checked(name: Str, reason: Str) -> Text { heading(name, "NOT CHECKED, {reason}") }
@@ -32,8 +64,15 @@ fn heading(name: Str, verdict: Str) -> Text { "{printf.replace_control_chars(nam
 fn quoted(wording: Str) -> Text { "\"{excerpt.on_one_line(wording)}\"" }
 
 type Draft { folded: read Folded, lines: Lines }
+  claim @lines.text == @folded.source
+
+fn Draft.new(folded: Folded) -> Draft { Draft { folded, lines: Lines(folded.source) } }
 
 fn Draft.cite(self, found: Span) -> Text {
+  claim result.starts_with(
+    "    line {1 + lines.endings_before(@folded.source, @folded.source_span(found).start)}: "
+  )
+
   span = @folded.source_span(found)
   "    line {@lines.number_at(span.start)}: \"{excerpt.quote(@folded.source, span)}\"\n"
 }
@@ -55,4 +94,8 @@ fn describe_violation(
   earlier_name = quoted(clauses[violation.should_follow].name)
   tie = if found.start == earlier.start { ", but both start at the same words" } else { "" }
   "  out of order: {name} should follow {earlier_name}{tie}\n{draft.cite(found)}{draft.cite(earlier)}"
+}
+
+fn describe_forbidden(draft: Draft, phrases: [Phrase], found: Forbidden) -> Text {
+  "  forbidden: {quoted(phrases[found.phrase].wording)}\n{draft.cite(found.span)}"
 }
