@@ -56,6 +56,16 @@ fn load_checker(options: Options) -> Checker {
 
 // Returns how the check ended, and what to print about it.
 fn check_draft(firm: Checker, file: cli.File) -> (Outcome, Text) {
+  claim read_plain_text.calls.size == 1
+  claim before read_plain_text(opened) { opened == file }
+  claim (result.0 is :not_checked) == (read_plain_text failed _)
+  claim every read_plain_text(_) returned text {
+    spec draft = folding.fold(text)
+    spec findings = firm.check(draft)
+    (result.0 is :passed) == findings.is_pass()
+      and result.1 == report.describe(file.text(), draft, firm.policy, findings)
+  }
+
   text = read_plain_text(file) catch e {
     return (:not_checked, report.not_checked(file.text(), e.reason))
   }
@@ -68,17 +78,33 @@ fn check_draft(firm: Checker, file: cli.File) -> (Outcome, Text) {
 
 fn exit_code(outcomes: [Outcome]) -> u8 {
   claim (result == 0) == outcomes.all(outcome => outcome is :passed)
+  claim (result == 2) == outcomes.has(:not_checked)
+  claim result <= 2
 
   if outcomes.has(:not_checked) { 2 } else if outcomes.has(:failed) { 1 } else { 0 }
 }
 
-fn main() -> u8 {
-  // If a second list replaced the first, a draft that breaks the first would pass.
-  options = cli.read<Options>("clausecheck", reject_repeats: true) catch e { return cli.report(e) }
-  firm = load_checker(options) catch e { return io.report(2, "clausecheck: {e.message}") }
+// Prints a report on each draft, and returns the exit code.
+fn check_drafts(firm: Checker, drafts: [cli.File]) -> u8 {
+  claim before check_draft(_, file) { drafts.get(check_draft.calls.size) == file }
+  claim before io.write_stdout(bytes) {
+    last check_draft returned checked and bytes == checked.1.bytes
+  }
+
+  // Only a report that can't be written stops the other drafts from being checked.
+  claim if io.write_stdout never failed {
+    check_draft.calls.size == drafts.size and io.write_stdout.calls.size == drafts.size
+  }
+
+  claim (result == 0)
+    == (io.write_stdout never failed
+      and (every check_draft returned checked { checked.0 is :passed }))
 
   var outcomes = List<Outcome>()
-  for file in options.drafts {
+  for file in drafts {
+    invariant outcomes.all(outcome => outcome is :passed)
+      == (every check_draft returned checked { checked.0 is :passed })
+
     (outcome, text) = check_draft(firm, file)
     io.write_stdout(text) catch e {
       return io.report(2, "clausecheck: the report is incomplete: {e}")
@@ -94,4 +120,22 @@ fn main() -> u8 {
   }
 
   exit_code(outcomes)
+}
+
+fn main() -> u8 {
+  claim before check_drafts(_, drafts) {
+    any cli.read<Options>(_, _, _, _, _) returned options { drafts == options.drafts }
+  }
+
+  claim every check_drafts returned code { result == code }
+  claim if result == 0 {
+    after cli.read<Options>(_, _, _, _, _) returned _ { check_drafts returned 0 }
+  }
+
+  claim if load_checker failed _ { result == 2 and check_drafts never called }
+
+  // If a second list replaced the first, a draft that breaks the first would pass.
+  options = cli.read<Options>("clausecheck", reject_repeats: true) catch e { return cli.report(e) }
+  firm = load_checker(options) catch e { return io.report(2, "clausecheck: {e.message}") }
+  check_drafts(firm, options.drafts)
 }
