@@ -1,3 +1,5 @@
+import ./model
+
 test "a template lists clauses, each with its phrases" {
   clauses =
     parse_template("\u{feff}# Ours\r\nTerm\r\n- Term\r\n  -  In  FORCE \r\n\r\nLaw\r-#9 Law")
@@ -30,4 +32,64 @@ test "a template isn't taken for a forbidden list" {
 test "whatever follows a clause, it's refused or every clause has a phrase" (rest: Text) {
   clauses = parse_template("Term\n- term\n{rest}") catch _ { return }
   expect clauses.all(clause => not clause.phrases.is_empty())
+}
+
+// Ways to lay a list out, none of which may change what it says.
+
+table Ending | text: Str {
+  lf         | "\n"
+  cr_lf      | "\r\n"
+  cr         | "\r"
+}
+
+table Margin | text: Str {
+  bare       | ""
+  space      | " "
+  tab        | "\t"
+  no_break   | "\u{a0}"
+}
+
+table Filler | text: Str {
+  blank      | ""
+  invisible  | "\u{200b}"
+  comment    | "# - a"
+}
+
+data Layout { above: Filler?, margin: Margin, gap: Margin, ending: Ending }
+data Listed { wording: model.Wording, layout: Layout }
+
+fn Layout.line(self, mark: Str, words: Str) -> Text {
+  filler = @above.map(above => "{@margin.text}{above.text}{@ending.text}") else ""
+  "{filler}{@margin.text}{mark}{@gap.text}{words}{@margin.text}{@ending.text}"
+}
+
+fn written(list: [Listed]) -> Text {
+  list.map(listed => listed.layout.line("-", listed.wording.written)).join("")
+}
+
+fn phrase_of(listed: Listed) -> Phrase {
+  Phrase { wording: listed.wording.written, key: listed.wording.reads }
+}
+
+test "however a template is laid out, each clause keeps its phrases" (
+  template: List<(Layout, Listed, List<Listed>)>,
+) {
+  var text = "", expected = List<Clause>()
+  for index, (layout, first, others) in template {
+    list: List<Listed> = [first] + others
+    text.add(layout.line("", "Clause {index}") + written(list))
+    expected.push(Clause { name: "Clause {index}", phrases: list.map(phrase_of) })
+  }
+
+  if template.is_empty() {
+    expect parse_template(text) fails Invalid { line: none, mistake: :no_clauses }
+  } else {
+    expect parse_template(text) == expected
+  }
+}
+
+test "however the forbidden list is laid out, no phrase is lost" (list: List<Listed>) {
+  var expected = List<Phrase>()
+  for listed in list { expected.push_unique(phrase_of(listed)) }
+  expect parse_forbidden(written(list)) == expected
 }
