@@ -86,3 +86,26 @@ test "whole words" {
   expect not has_whole("11. Term", "1. term")
   expect not fold("条").is_whole_words(Span { start: 0, end: 1 })
 }
+
+// Letters that join, split or change under folding, and what may come between them.
+const awkward = "aEjJßẞΙΐᾳİﬁ=\u{301}\u{308}\u{30c}\u{323}\u{338}\u{345}\u{ad}\u{34f}\u{1100}\u{1161}\u{11a8}\u{9c7}\u{9be} \r\n"
+
+fn line_endings(text: Str) -> List<Text> {
+  text.replace("\r\n", "\0").char_list().filter(c => c is '\0' | '\r' | '\n').map(c => "{c}")
+}
+
+test "folding by letters is the same as folding the whole text, and keeps its lines" (
+  picks: List<u8>,
+) {
+  choices = awkward.char_list()
+  var original = "", visible = ""
+  for pick in picks {
+    c = choices[Int(pick) % choices.size]
+    original.push_char(c)
+    if not unicode.is_default_ignorable(c) { visible.push_char(c) }
+  }
+
+  whole = unicode.nfc(unicode.fold_full(unicode.nfd(visible)))
+  expect key_of(original) == unicode.words(whole).join(" ")
+  expect line_endings(fold(original).source) == line_endings(original)
+}

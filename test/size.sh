@@ -23,3 +23,10 @@ code=0
 [ "$code" = 1 ]
 [ "$(head -n 1 out)" = 'long: FAIL, 200,200 problems' ]
 [ "$(grep -c '^    line 1: ' out)" = 200000 ]
+
+# One letter with half a million accents, each after a soft hyphen, and then a forbidden phrase.
+awk 'BEGIN { printf "e"; for (n = 0; n < 500000; n++) printf "\302\255\314\201"; print "\nbanned wording 7." }' > accents
+code=0
+"$PROGRAM" -t template -f forbidden accents > out || code=$?
+[ "$code" = 1 ]
+[ "$(tail -n 1 out)" = '    line 2: "«banned wording 7.»"' ]
