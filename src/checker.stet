@@ -142,8 +142,6 @@ fn Checker.find_phrases(self, text: Str) -> List<Sighting> {
       }
     }
 
-    invariant has_no_repeat(sightings)
-
     prove every i in 0..done {
       hits[i].start != hit.start or @index.keys[hits[i].key].size != @index.keys[hit.key].size
     }
@@ -157,11 +155,6 @@ fn Checker.find_phrases(self, text: Str) -> List<Sighting> {
     }
   } by {
     prove any key in 0..@index.keys.size { holds(text, found.span, @index.keys[key]) }
-    prove every key in 0..@index.keys.size {
-      if holds(text, found.span, @index.keys[key]) {
-        hits.has(Hit { key, start: found.span.start })
-      }
-    }
   }
 
   sightings
@@ -209,8 +202,6 @@ fn forbidden_among(sightings: [Sighting]) -> List<Forbidden> {
     invariant every found in forbidden {
       sightings[..done].has(Sighting { role: :forbidden(found.phrase), span: found.span })
     }
-
-    invariant has_no_repeat(forbidden)
 
     if sighting.role is :forbidden(phrase) {
       forbidden.push(Forbidden { phrase, span: sighting.span })

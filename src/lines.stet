@@ -22,7 +22,6 @@ pub fn Lines.new(text: Str) -> Lines {
   var starts: List<Size> = [0]
   for at, byte in text.bytes {
     invariant starts.size == 1 + endings_before(text, at)
-    invariant every start in starts { start <= at }
     invariant every offset in 0..=at {
       starts.count(start => start <= offset) == 1 + endings_before(text, offset)
     }

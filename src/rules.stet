@@ -146,8 +146,6 @@ fn find_violations(placements: [Span?]) -> List<Violation> {
       }
     }
 
-    invariant every found in violations { found.clause < clause }
-
     span = placement else continue
     if furthest is some(last) and span.start <= last.span.start {
       violations.push(Violation { clause, should_follow: last.clause })

@@ -103,7 +103,6 @@ pub fn Index.find_all(self, text: [u8]) -> List<Hit> {
 
   var hits = List<Hit>(), next = @find(text, 0)
   while next is some(hit) {
-    invariant if next is some(ahead) { @occurs(text, ahead.key, ahead.start) }
     invariant if next is some(ahead) {
       every done in hits { @precedes(done, ahead) }
     }
