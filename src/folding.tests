@@ -30,6 +30,10 @@ test "an accent stays with its letter, whatever the case and whatever comes betw
   folded = fold("E\u{200b}\u{301}\u{200b}x")
   span = folded.source_span(Span { start: 0, end: "é".size })
   expect folded.source[span.start..span.end] == "E\u{200b}\u{301}"
+
+  // An accent with no letter belongs to neither the space nor the invisible character before it.
+  expect fold(" \u{200b}\u{301}").source_span(Span { start: 1, end: 3 })
+    == Span { start: 4, end: 6 }
 }
 
 test "every character matches its other case, and its parts with invisible ones between" {
@@ -85,6 +89,12 @@ test "whole words" {
   expect not has_whole("éterm", "term")
   expect not has_whole("11. Term", "1. term")
   expect not fold("条").is_whole_words(Span { start: 0, end: 1 })
+}
+
+test "a vowel sign is part of its word, and some scripts have no spaces between words" {
+  expect not has_whole("काम", "क")
+  expect not has_whole("काम", "म")
+  for letter in ["条", "あ", "ア", "ก", "ກ", "ក", "က"] { expect has_whole("a{letter}a", letter) }
 }
 
 // Letters that join, split or change under folding, and what may come between them.

@@ -30,3 +30,10 @@ code=0
 "$PROGRAM" -t template -f forbidden accents > out || code=$?
 [ "$code" = 1 ]
 [ "$(tail -n 1 out)" = '    line 2: "«banned wording 7.»"' ]
+
+# A phrase with a million invisible characters in the middle.
+awk 'BEGIN { printf "ban"; for (n = 0; n < 1000000; n++) printf "\302\255"; print "ned wording 7." }' > hidden
+code=0
+"$PROGRAM" -t template -f forbidden hidden > out || code=$?
+[ "$code" = 1 ]
+grep -q '^  forbidden: "banned wording 7."$' out
