@@ -4,22 +4,26 @@
 - **Does a table of contents or a cross-reference place a clause?** Today it does. The spec says "earliest occurrence", and line breaks are ignored, so a phrase counts wherever it stands. A draft whose contents page is in order passes the order check whatever its body does.
 - **Does part of a word count?** For a clause, no: "Term" isn't found in "determine", nor "Limited liability" in "Unlimited liability". For a forbidden phrase, yes, since a miss costs more than a false alarm: "perpetual" is found in "perpetually".
 - **Which clause broke the order?** Every clause that fails to come after all those that the template lists before it. It's told to follow whichever of them stands last in the draft. So moving the first clause to the end reports each of the others, and all of them name the first.
+- **Should several forbidden lists add up?** The spec has one list, so today a second `-f` is refused.
+- **Does a hyphen at the end of a line join a word?** Today it doesn't, since the spec only ignores case and whitespace. So in a draft that was hyphenated for print, "unlim-" and then "ited" on the next line isn't "unlimited", and a forbidden phrase can be missed.
 
 ## Rules that must always hold
 1. A draft passes exactly when it has every required clause, in the template's order, and no forbidden phrase.
 2. A clause is placed where any of its phrases first occurs. A later mention never changes that.
 3. An order violation names a clause that really is out of place, and an earlier clause of the template that it failed to follow.
 4. A missing clause is reported as missing, never as out of order, and it hides no violation among the others.
-5. Every occurrence of a forbidden phrase is reported, whatever it overlaps, and whatever its case or spacing.
+5. Every occurrence of a forbidden phrase is reported once, whatever it overlaps, and whatever its case or spacing.
 6. A line number and a quotation lead me to the words in my own draft.
 7. A draft that couldn't be checked never looks like a pass, and doesn't stop the others from being checked.
 8. No list that I name is left out of the check. A command with a second template or forbidden list is refused, and checks nothing.
+9. A report lists each problem once, and its heading says how many there are.
 
 ## Other rules
 - Two clauses that start at the same character don't increase, so the later one in the template is out of order, and only the first is ever named as the one to follow. Two on one line are ordered by where they stand in it.
 - If two of a clause's phrases start at its placement, the shorter one is quoted.
 - A forbidden phrase that's listed twice is reported once for each occurrence. The forbidden list may be empty, but a template may not, and no two of its clauses may have the same name.
 - A phrase's case is ignored by Unicode's default rules, so ß matches ss, and the Turkish İ and ı don't match i.
+- Low quotes such as „ count as curly quotes, but « and » don't.
 - A line ends with LF, CR LF or a lone CR.
 - A draft's problems are listed by kind: missing clauses and then order violations, both in the template's order, and then forbidden phrases in the draft's order. A phrase that runs over several lines has the number of its first.
 - A file with a NUL in it isn't plain text, and is refused like one that isn't UTF-8.

@@ -34,11 +34,30 @@ The forbidden list has only `- PHRASE` lines. A run takes one of each file, and 
 - A clause is placed at the first occurrence of any of its phrases, even in a table of contents or a cross-reference. So choose phrases that only the clause itself would use.
 
 ## What's proved
-Given the places where the phrases were found, it's proved (in src/rules.stet) that:
-- Each clause is placed at the earliest of them.
-- The verdict is a pass exactly when every clause is placed, the placements increase in the template's order, and no forbidden phrase was found.
-- Each order violation pairs a clause with an earlier one of the template that it doesn't start after, and every such clause gets a violation.
-- A clause is listed as missing exactly when it wasn't found, and is then on neither side of a violation.
-- No forbidden phrase that was found is dropped from the findings.
+A draft and the phrases are first *folded*, which removes the differences of case, spacing and typography that are listed above. These are proved for any two lists, as they were read, and any folded draft. They cover runs that finish, and don't rule out a crash.
 
-Finding the phrases is only tested, by examples and against a slow model on generated drafts. Reading the two lists, the choice of which earlier clause to name, the printed report with its line numbers and quotations, and the exit codes are only tested too.
+**The findings** (src/search.stet, src/checker.stet and src/rules.stet):
+- Each clause is placed at the first place where one of its phrases stands as whole words. It's listed as missing exactly when there's no such place, and is then on neither side of a violation.
+- Every occurrence of a forbidden phrase is listed, once and in the draft's order, whatever it overlaps. Nothing else is listed as one.
+- A draft passes exactly when every clause is placed, the placements increase in the template's order, and no forbidden phrase occurs.
+- A clause has an order violation exactly when it fails to start after some earlier clause of the template. The violation names whichever of those stands last in the draft, and that one is never out of order itself.
+- Missing clauses and violations are each listed in the template's order, with no clause twice.
+
+**The report** (src/report.stet and src/lines.stet):
+- It's the heading for a pass, or else the heading for a failure and then one entry for each finding. That heading is given the number of entries.
+- A line number is one more than the number of line endings before the place that's quoted.
+
+**The command** (src/main.stet), once its options and both lists have been accepted:
+- Each draft is read and has its own report printed, in the order given. Only a failure to print stops that early.
+- A draft that couldn't be read never counts as a pass. The exit code is 0 exactly when every draft passed and every report was printed.
+
+The proofs rely on the claims of Stet's libraries, above all that multi_search's `find` returns the leftmost and longest match.
+
+## What's only tested
+- Folding, what counts as a whole word, and the way back from a folded phrase to its place in the draft. So "whatever its case or spacing" is tested, and so is which place a line number is worked out for.
+- The wording of each heading and entry, with the names and quotations in it, and that the shorter of two phrases that start together is quoted.
+- Reading the options and the two lists, and handing those lists to the checker. That includes refusing a second list, or a file that isn't plain UTF-8.
+
+The tests compare the command's whole output with a slow model (src/model.tests), on generated drafts that have curly quotes, dashes, invisible characters, separate accents, ß and each kind of line ending. Folding is also tried on every character up to U+1FFFF. The scripts in test/ run the built program on real files and on very large ones.
+
+That a quotation's span lies inside the draft is checked at run time, and the program would stop if it didn't. Nothing tests the refusal of lists that are too large to search for, which would take gigabytes.
