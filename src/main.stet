@@ -87,6 +87,7 @@ fn exit_code(outcomes: [Outcome]) -> u8 {
 // Prints a report on each draft, and returns the exit code.
 fn check_drafts(firm: Checker, drafts: [cli.File]) -> u8 {
   claim before check_draft(_, file) { drafts.get(check_draft.calls.size) == file }
+  claim before io.write_stdout(_) { check_draft.calls.size == io.write_stdout.calls.size + 1 }
   claim before io.write_stdout(bytes) {
     last check_draft returned checked and bytes == checked.1.bytes
   }
