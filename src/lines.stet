@@ -37,7 +37,13 @@ pub fn Lines.number_at(self, offset: Size) -> Int {
   require offset <= @text.size
   claim result == 1 + endings_before(@text, offset)
 
-  @starts.partition_point(start => start <= offset)
+  number = @starts.partition_point(start => start <= offset)
+
+  // The proof takes a long search without these.
+  prove @starts[..number].count(start => start <= offset) == number
+  prove @starts[number..].count(start => start <= offset) == 0
+  prove @starts.count(start => start <= offset) == number
+  number
 }
 
 // Returns each line without its ending.
