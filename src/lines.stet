@@ -39,10 +39,8 @@ pub fn Lines.number_at(self, offset: Size) -> Int {
 
   number = @starts.partition_point(start => start <= offset)
 
-  // The proof takes a long search without these.
+  // The proof takes a long search without this.
   prove @starts[..number].count(start => start <= offset) == number
-  prove @starts[number..].count(start => start <= offset) == 0
-  prove @starts.count(start => start <= offset) == number
   number
 }
 
