@@ -85,3 +85,16 @@ test "the checker agrees with the model" (clauses: model.Clauses, parts: List<mo
     Forbidden { phrase: found.wording, span: span_of(draft, found) }
   })
 }
+
+test "a phrase is found where a line is wrapped at its hyphen or slash, or in Chinese" {
+  for (phrase, wrapped) in [
+    ("non-compete", "non-\ncompete"),
+    ("non-compete", "non\u{2011}\r\n    compete"),
+    ("and/or", "and/\nor"),
+    ("无限责任", "无限\n责任"),
+  ] {
+    findings = check_draft("A\n- {phrase}", "- {phrase}", "a {wrapped}")
+    expect occurrences(findings) == [(2, 0)]
+    expect findings.placements == [Span { start: 2, end: 2 + wrapped.size }]
+  }
+}
