@@ -1,3 +1,4 @@
+import sim
 import ./model
 import ./rules { Violation }
 
@@ -97,4 +98,46 @@ test "a phrase is found where a line is wrapped at its hyphen or slash, or in Ch
     expect occurrences(findings) == [(2, 0)]
     expect findings.placements == [Span { start: 2, end: 2 + wrapped.size }]
   }
+}
+
+// The parts that a wrapped line keeps whole. Only two words need a space between them.
+table Unit   | text: Str | is_word: Bool = false {
+  word       | "non"     | true
+  accented   | "Été"     | true
+  hindi      | "काम"     | true
+  number     | "12"      | true
+  hyphen     | "-"
+  dash       | "—"
+  slash      | "/"
+  colon      | ":"
+  bracket    | "("
+  section    | "§"
+  ideograph  | "条"
+  kana       | "あ"
+  thai       | "ก"
+  wide_comma | "，"
+}
+
+fn spaced_at_random(units: [Unit], gaps: [Str]) -> Text {
+  var text = ""
+  for at, unit in units {
+    if at > 0 and ((units[at - 1].is_word and unit.is_word) or Sim.below(2) == 1) {
+      text.add(gaps[Sim.below(gaps.size)])
+    }
+
+    text.add(unit.text)
+  }
+
+  text
+}
+
+test "a phrase is found however it's wrapped or spaced" (first: Unit, rest: List<Unit>) {
+  units: List<Unit> = [Unit.word, first] + rest
+  phrase = spaced_at_random(units, [" "])
+  draft = spaced_at_random(units, [" ", "\n", "\r\n    ", "\u{a0}", "\n\u{c}", " \u{200b}\n"])
+
+  findings = check_draft("A\n- {phrase}", "- {phrase}", draft)
+  whole = Span { start: 0, end: draft.size }
+  expect findings.placements == [whole]
+  expect findings.forbidden == [Forbidden { phrase: 0, span: whole }]
 }

@@ -112,11 +112,23 @@ fn read_draft(draft: [Piece]) -> List<Reading> {
     }
   }
 
-  readings
+  // A space only counts between two words.
+  var kept = List<Reading>()
+  for at, each in readings {
+    if each.c != ' ' or (is_in_word(readings, at - 1) and is_in_word(readings, at + 1)) {
+      kept.push(each)
+    }
+  }
+
+  kept
+}
+
+fn is_in_word(readings: [Reading], at: Int) -> Bool {
+  readings.get(at)?.c is some('a'..='z' | 'é' | '1')
 }
 
 fn splits_word(readings: [Reading], at: Int) -> Bool {
-  0 < at < readings.size and readings[at - 1..at + 1].all(each => each.c is 'a'..='z' | 'é' | '1')
+  is_in_word(readings, at - 1) and is_in_word(readings, at)
 }
 
 // The pieces from `start` to `end` hold the wording with this index.
