@@ -23,6 +23,7 @@
 - If two of a clause's phrases start at its placement, the shorter one is quoted.
 - A forbidden phrase that's listed twice is reported once for each occurrence. The forbidden list may be empty, but a template may not, and no two of its clauses may have the same name.
 - A phrase's case is ignored by Unicode's default rules, so ß matches ss, and the Turkish İ and ı don't match i.
+- A space beside punctuation is ignored between digits too, so "1. 2" matches "1.2".
 - Low quotes such as „ count as curly quotes, but « and » don't.
 - A line ends with LF, CR LF or a lone CR.
 - A draft's problems are listed by kind: missing clauses and then order violations, both in the template's order, and then forbidden phrases in the draft's order. A phrase that runs over several lines has the number of its first.

@@ -7,7 +7,8 @@ import ./rules { Span }
 pub type Folded {
   // The text as it was given, but with each accent joined to its letter. It has the same lines.
   pub readonly source: Text,
-  // In lower case, with plain punctuation, and one space for each run of whitespace.
+  // In lower case, with plain punctuation. Whitespace is one space between two words, and nothing
+  // beside any other character, since a line may be wrapped there with or without a space.
   pub readonly text: Text,
   // For each byte of `text`, where the letter that it came from starts in `source`.
   origins: List<Size>,
@@ -29,16 +30,21 @@ pub fn fold(original: Str) -> Folded {
     is_lone_ascii = byte < 0x80 and (at + 1 == source.size or source[at + 1] < 0x80)
     (c, end) = if is_lone_ascii { (Char(byte), at + 1) } else { letter_at(source, at) }
     if c.is_space() {
-      if not text.ends_with(" ") { text.push(' ') }
-    } else if end == at + 1 {
-      text.push_char(c.lower_ascii())
-    } else if end == at + c.utf8_size() and not may_fold_to_several(c) {
-      // This only saves time, since fold_letter would give the same.
-      if not unicode.is_default_ignorable(c) {
-        text.push_char(unicode.fold_char(plain_punctuation(c)))
+      if not ends_with_separator(text) { text.push(' ') }
+    } else if not unicode.is_default_ignorable(c) {
+      if text.ends_with(" ") and not joins_into_words(c) {
+        _ = text.pop()
+        origins.truncate(text.size)
       }
-    } else {
-      text.add(fold_letter(source[at..end]))
+
+      // The first two cases only save time, since fold_letter would give the same.
+      if end == at + 1 {
+        text.push_char(c.lower_ascii())
+      } else if end == at + c.utf8_size() and not may_fold_to_several(c) {
+        text.push_char(unicode.fold_char(plain_punctuation(c)))
+      } else {
+        text.add(fold_letter(source[at..end]))
+      }
     }
 
     origins.grow_to(text.size, at)
@@ -46,6 +52,11 @@ pub fn fold(original: Str) -> Folded {
   }
 
   Folded { source, text, origins }
+}
+
+fn ends_with_separator(text: Str) -> Bool {
+  var rest = text
+  rest.next_back() is some(last) and not joins_into_words(last)
 }
 
 // Returns a letter's first character, and where the letter ends. Here a letter is any character,

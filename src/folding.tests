@@ -5,20 +5,21 @@ test "case is ignored, in any alphabet" {
   expect key_of("ΌΡΟΣ") == key_of("όρος")
 }
 
-test "a run of whitespace is one space" {
+test "a run of whitespace is one space between two words, and nothing elsewhere" {
   expect key_of("  a \t\r\n\u{c}b\u{a0}\u{2003}c\n") == "a b c"
   expect key_of("ab") != key_of("a b")
+  expect key_of("1. Fees ( a ) -\n b 条 c") == "1.fees(a)-b条c"
 }
 
 test "typography hides no wording" {
-  expect key_of("party\u{2019}s \u{201c}non\u{2011}compete\u{201d}") == "party's \"non-compete\""
+  expect key_of("party\u{2019}s \u{201c}non\u{2011}compete\u{201d}") == "party's\"non-compete\""
   expect key_of("\u{feff}un\u{ad}limited \u{200b} con\u{fb01}dence") == "unlimited confidence"
   expect key_of("re\u{301}siliation") == key_of("r\u{e9}siliation")
   expect key_of("resiliation") != key_of("résiliation")
 }
 
 test "each curly quote and dash matches the plain one" {
-  expect key_of("‘’‚‛ “”„\u{201f}") == "'''' \"\"\"\""
+  expect key_of("‘’‚‛ “”„\u{201f}") == "''''\"\"\"\""
   expect key_of("\u{2010}\u{2011}\u{2012}\u{2013}\u{2014}\u{2015}\u{2212}") == "-------"
 }
 
@@ -51,7 +52,9 @@ test "every character matches its other case, and its parts with invisible ones 
     // Unicode pairs I with i, and not with the dotless ı of Turkish.
     capital = if c == 'ı' { letter } else { unicode.upper(letter) }
     for spelling in [parts, capital, unicode.lower(letter)] {
-      expect spelling == letter or key_of(spelling) == key
+      if spelling == letter { continue }
+      expect key_of(spelling) == key
+      expect key_of("a {spelling} a") == key_of("a {letter} a")
     }
   }
 }
@@ -73,8 +76,9 @@ test "any span of any text leads back to text that holds it" (original: Text) {
   }
 }
 
-fn has_whole(text: Str, key: Str) -> Bool {
+fn has_whole(text: Str, phrase: Str) -> Bool {
   folded = fold(text)
+  key = key_of(phrase)
   start = folded.text.find_bytes(key) else panic("the key is in the text")
   folded.is_whole_words(Span { start, end: start + key.size })
 }
@@ -116,6 +120,11 @@ test "folding by letters is the same as folding the whole text, and keeps its li
   }
 
   whole = unicode.nfc(unicode.fold_full(unicode.nfd(visible)))
-  expect key_of(original) == unicode.words(whole).join(" ")
+  var spaced = unicode.words(whole).join(" ")
+  for sign in ["=", "≠"] {
+    spaced = spaced.replace(" {sign}", sign).replace("{sign} ", sign)
+  }
+
+  expect key_of(original) == spaced
   expect line_endings(fold(original).source) == line_endings(original)
 }
