@@ -183,3 +183,13 @@ test "a draft's report doesn't depend on the others, and the worst sets the exit
     expect result.exit_code == batch.map(sample => sample.exit_code).max()
   })
 }
+
+test "a draft in RTF isn't passed as if it were plain text" with scenarios {
+  with_tool(() => {
+    write_file("rich", `{\rtf1\ansi Term\par Governing law\par A per\-petual licence\par}`)
+    expect check_files("rich") == CommandResult {
+      ..refusal("1 of 1 couldn't be checked"),
+      stdout: "rich: NOT CHECKED, it isn't plain text in UTF-8, so save it as that\n",
+    }
+  })
+}
