@@ -193,3 +193,38 @@ test "a draft in RTF isn't passed as if it were plain text" with scenarios {
     }
   })
 }
+
+// How the formats that a word processor saves as text begin, and plain drafts that resemble them.
+table Opening | text: Str                                    | is_plain: Bool = false {
+  rtf         | "\{\\rtf1\\ansi\\deff0"
+  pdf         | "%PDF-1.4"
+  postscript  | "%!PS-Adobe-3.0"
+  word_xml    | `<?xml version="1.0" encoding="UTF-8"?>`
+  html        | "<!DOCTYPE html>"
+  word_html   | `<html xmlns:o="urn:schemas-microsoft-com:office">`
+  old_html    | "<HTML>"
+  web_archive | "MIME-Version: 1.0"
+  name        | "<Client's name>"                            | true
+  field       | "\{Client}"                                  | true
+  percentage  | "% of fees"                                  | true
+  mention     | `Deliver it as <html>, %PDF-1.4 or {\rtf1}.` | true
+}
+
+test "a draft in another format isn't checked, but one that only resembles it is" with scenarios {
+  with_tool(() => {
+    for opening in Opening.all {
+      for margin in ["", "\u{feff}", "\r\n  ", "\u{feff}\n"] {
+        write_file("draft", "{margin}{opening.text}\nTerm\nGoverning law\n")
+        expect check_files("draft")
+          == if opening.is_plain {
+            CommandResult { stdout: "draft: PASS\n" }
+          } else {
+            CommandResult {
+              ..refusal("1 of 1 couldn't be checked"),
+              stdout: "draft: NOT CHECKED, it isn't plain text in UTF-8, so save it as that\n",
+            }
+          }
+      }
+    }
+  })
+}
