@@ -27,4 +27,4 @@
 - Low quotes such as „ count as curly quotes, but « and » don't.
 - A line ends with LF, CR LF or a lone CR.
 - A draft's problems are listed by kind: missing clauses and then order violations, both in the template's order, and then forbidden phrases in the draft's order. A phrase that runs over several lines has the number of its first.
-- A file with a NUL in it isn't plain text, and is refused like one that isn't UTF-8.
+- A file with a NUL in it isn't plain text, and is refused like one that isn't UTF-8. So is one that begins as RTF, PDF, PostScript, XML, HTML or a web archive does, whatever its name.

@@ -16,7 +16,7 @@ Checks contract drafts against the firm's template. A draft passes if it has eve
       forbidden: "at the Supplier's sole discretion"
         line 11: "Prices may change «at the Supplier’s sole discretion»."
 
-It exits with 0 if every draft passes, 1 if any has a problem, and 2 if something couldn't be checked. All files must be plain text in UTF-8. A draft that isn't, or that can't be read, is listed as `NOT CHECKED`, and the others are still checked.
+It exits with 0 if every draft passes, 1 if any has a problem, and 2 if something couldn't be checked. All files must be plain text in UTF-8. A draft in another encoding, or in a format such as Word, RTF, PDF or HTML, or one that can't be read, is listed as `NOT CHECKED`, and the others are still checked.
 
 ## The two lists
 The template has each clause's name, in order, and below it a line for each heading or opening phrase that marks the clause. The name itself isn't searched for.

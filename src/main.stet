@@ -26,11 +26,30 @@ type Unreadable { reason: Text }
 type BadPolicy { message: LogLine }
 type Outcome = passed | failed | not_checked
 
-// Text in another encoding is refused, since a phrase that's misread would be missed silently.
+// How RTF, PDF, PostScript, XML, HTML and a web archive begin, in lower case.
+const markup_openings: List<Text> = [
+  "\{\\rtf",
+  "%pdf-",
+  "%!ps",
+  "<?xml",
+  "<!doctype",
+  "<html",
+  "mime-version:",
+]
+
+fn is_markup(text: Str) -> Bool {
+  opening = text.trim_prefix("\u{feff}").trim_start()
+  markup_openings.any(known => opening.first_bytes(known.size).equals_no_case_ascii(known))
+}
+
+// Another encoding or format is refused, since a phrase that's misread would be missed silently.
 // UTF-16 can pass for UTF-8, but then it has NULs.
 fn read_plain_text(file: cli.File) -> Text {
   bytes = io.read(file.path()) catch e { fail Unreadable { reason: "{e.reason}" } }
-  if not bytes.has(0) and (take bytes).into_text() is some(text) { return text }
+  if not bytes.has(0) and (take bytes).into_text() is some(text) and not is_markup(text) {
+    return text
+  }
+
   fail Unreadable { reason: "it isn't plain text in UTF-8, so save it as that" }
 }
 
