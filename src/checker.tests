@@ -141,3 +141,17 @@ test "a phrase is found however it's wrapped or spaced" (first: Unit, rest: List
   expect findings.placements == [whole]
   expect findings.forbidden == [Forbidden { phrase: 0, span: whole }]
 }
+
+test "an uncommon dash or a control character hides no phrase" {
+  for draft in [
+    "non\u{ff0d}compete",
+    "non\u{2e3a}compete",
+    "non\u{1e}compete",
+    "non-com\u{1f}pete",
+  ] {
+    expect occurrences(check_draft("A\n- a", "- non-compete", draft)) == [(0, 0)]
+  }
+
+  // DOS ends a file with this.
+  expect occurrences(check_draft("A\n- a", "- perpetual\u{1a}", "perpetual")) == [(0, 0)]
+}
