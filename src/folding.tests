@@ -128,3 +128,28 @@ test "folding by letters is the same as folding the whole text, and keeps its li
   expect key_of(original) == spaced
   expect line_endings(fold(original).source) == line_endings(original)
 }
+
+fn chars_with(property: Str) -> List<Char> {
+  ranges = unicode.property_ranges(property) else panic("Unicode has this property")
+  var chars = List<Char>()
+  for range in ranges.chunks(2) {
+    for code in range[0]..=range[1] {
+      chars.push(Char.of(u32(code)) else panic("a property holds no surrogate"))
+    }
+  }
+
+  chars
+}
+
+const word_hyphen = '\u{1e}'
+
+test "all that Unicode calls a dash matches a hyphen" {
+  for dash in chars_with("Dash") + [word_hyphen] { expect key_of("a{dash}b") == "a-b" }
+}
+
+test "all that Unicode calls ignorable or a control is ignored, unless it's whitespace" {
+  for c in chars_with("Default_Ignorable_Code_Point") + chars_with("Cc") {
+    if c.is_space() or c == word_hyphen { continue }
+    expect key_of("{c}a{c}b {c} e{c}\u{301}{c}") == "ab é"
+  }
+}
