@@ -29,7 +29,7 @@ The forbidden list has only `- PHRASE` lines. A run takes one of each file, and 
 
 ## How phrases match
 - Case is ignored. Any run of whitespace, line breaks included, counts as one space between two words. Beside punctuation, or in a script without spaces such as Chinese, it's ignored. So "non-compete" is found even if a line ends after its hyphen.
-- Curly quotes match straight ones, and dashes match hyphens. Invisible characters, such as soft hyphens, are ignored. Accents count.
+- Curly quotes match straight ones, and dashes match hyphens. Invisible characters, such as soft hyphens and control characters, are ignored. Accents count.
 - A clause's phrase has to be whole words. A forbidden phrase is also found in part of a word.
 - A clause is placed at the first occurrence of any of its phrases, even in a table of contents or a cross-reference. So choose phrases that only the clause itself would use.
 

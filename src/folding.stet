@@ -14,12 +14,27 @@ pub type Folded {
   origins: List<Size>,
 }
 
+const word_hyphen = '\u{1e}'  // Word's non-breaking hyphen, which is a control character
+
 // A word processor puts these in place of the marks that were typed.
-table plain_punctuation(c: Char) -> Char {
-  '\u{2018}'..='\u{201b}'               => '\''
-  '\u{201c}'..='\u{201f}'               => '"'
-  '\u{2010}'..='\u{2015}' or '\u{2212}' => '-'
-  else                                  => c
+fn plain_punctuation(c: Char) -> Char {
+  match c {
+    '\u{2018}'..='\u{201b}' => '\''
+    '\u{201c}'..='\u{201f}' => '"'
+    else => if is_dash(c) { '-' } else { c }
+  }
+}
+
+// Unicode files the swung dash and the minus signs under other categories.
+fn is_dash(c: Char) -> Bool {
+  unicode.category(c) is :dash_punctuation
+    or c is '\u{2053}' | '\u{207b}' | '\u{208b}' | '\u{2212}'
+    or c == word_hyphen
+}
+
+fn is_invisible(c: Char) -> Bool {
+  unicode.is_default_ignorable(c)
+    or (unicode.category(c) is :control and not c.is_space() and c != word_hyphen)
 }
 
 pub fn fold(original: Str) -> Folded {
@@ -27,18 +42,18 @@ pub fn fold(original: Str) -> Folded {
   var text = "", origins = List<Size>(), at = 0
   while at < source.size {
     byte = source[at]
-    is_lone_ascii = byte < 0x80 and (at + 1 == source.size or source[at + 1] < 0x80)
+    is_lone_ascii = byte is ' '..='~' and source.get(at + 1) is some(' '..='~')
     (c, end) = if is_lone_ascii { (Char(byte), at + 1) } else { letter_at(source, at) }
     if c.is_space() {
       if not ends_with_separator(text) { text.push(' ') }
-    } else if not unicode.is_default_ignorable(c) {
+    } else if is_lone_ascii or not is_invisible(c) {
       if text.ends_with(" ") and not joins_into_words(c) {
         _ = text.pop()
         origins.truncate(text.size)
       }
 
       // The first two cases only save time, since fold_letter would give the same.
-      if end == at + 1 {
+      if is_lone_ascii {
         text.push_char(c.lower_ascii())
       } else if end == at + c.utf8_size() and not may_fold_to_several(c) {
         text.push_char(unicode.fold_char(plain_punctuation(c)))
@@ -64,11 +79,11 @@ fn ends_with_separator(text: Str) -> Bool {
 fn letter_at(source: Str, start: Size) -> (Char, Size) {
   (first, first_size) = source.bytes.decode_char(start) else panic("a letter starts a character")
   var end = start + first_size, at = end
-  if first.is_space() or unicode.is_default_ignorable(first) { return (first, end) }
+  if first.is_space() or is_invisible(first) { return (first, end) }
 
   while source.bytes.decode_char(at) is some((c, size)) {
     at += size
-    if unicode.is_default_ignorable(c) { continue }
+    if is_invisible(c) { continue }
     if not can_attach(c) { break }
     end = at
   }
@@ -95,7 +110,7 @@ fn may_fold_to_several(c: Char) -> Bool {
 fn fold_letter(letter: Str) -> Text {
   var visible = ""
   for c in letter.chars {
-    if not unicode.is_default_ignorable(c) { visible.push_char(plain_punctuation(c)) }
+    if not is_invisible(c) { visible.push_char(plain_punctuation(c)) }
   }
 
   unicode.nfc(unicode.fold_full(unicode.nfd(visible)))

@@ -141,15 +141,15 @@ fn chars_with(property: Str) -> List<Char> {
   chars
 }
 
-const word_hyphen = '\u{1e}'
+const record_separator = '\u{1e}'  // Word writes this for a non-breaking hyphen.
 
 test "all that Unicode calls a dash matches a hyphen" {
-  for dash in chars_with("Dash") + [word_hyphen] { expect key_of("a{dash}b") == "a-b" }
+  for dash in chars_with("Dash") + [record_separator] { expect key_of("a{dash}b") == "a-b" }
 }
 
 test "all that Unicode calls ignorable or a control is ignored, unless it's whitespace" {
   for c in chars_with("Default_Ignorable_Code_Point") + chars_with("Cc") {
-    if c.is_space() or c == word_hyphen { continue }
+    if c.is_space() or c == record_separator { continue }
     expect key_of("{c}a{c}b {c} e{c}\u{301}{c}") == "ab é"
   }
 }
