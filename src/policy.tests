@@ -93,3 +93,10 @@ test "however the forbidden list is laid out, no phrase is lost" (list: List<Lis
   for listed in list { expected.push_unique(phrase_of(listed)) }
   expect parse_forbidden(written(list)) == expected
 }
+
+test "a stray line break or dash doesn't become part of a phrase" {
+  expect parse_forbidden("- perpetual\u{2028}- unlimited liability") fails Invalid { line: 1, .. }
+  expect parse_forbidden("# Never\u{b}- unlimited liability") fails Invalid { line: 1, .. }
+  expect parse_forbidden("-- unlimited liability") fails Invalid { line: 1, .. }
+  expect parse_template("Term\n- Term\n-----\nLaw\n- Law") fails Invalid { line: 3, .. }
+}
