@@ -100,3 +100,56 @@ test "a stray line break or dash doesn't become part of a phrase" {
   expect parse_forbidden("-- unlimited liability") fails Invalid { line: 1, .. }
   expect parse_template("Term\n- Term\n-----\nLaw\n- Law") fails Invalid { line: 3, .. }
 }
+
+// Whitespace that an editor may show as a new line, though it doesn't end one.
+table SoftBreak | text: Str {
+  vertical_tab  | "\u{b}"
+  form_feed     | "\u{c}"
+  next_line     | "\u{85}"
+  line          | "\u{2028}"
+  paragraph     | "\u{2029}"
+}
+
+table Mark | text: Str {
+  phrase   | "-"
+  comment  | "#"
+  name     | ""
+}
+
+type Slip = run_together(Mark, SoftBreak, Mark) | second_dash(Margin) | divider(Margin, u8)
+
+fn Slip.line(self, listed: Listed) -> Text {
+  Listed { wording, layout } = listed
+  words = wording.written
+  match self {
+    :run_together(first, between, second) =>
+      layout.line(first.text, "{words}{between.text}{second.text} {words}")
+    :second_dash(gap) => layout.line("-", "-{gap.text}{words}")
+    :divider(gap, length) => layout.line("-", "-{gap.text}".repeat(Int(length) + 1))
+  }
+}
+
+fn refused_line(parse: fn() -> Int fails Invalid) -> Int? {
+  _ = parse() catch e { return e.line }
+  none
+}
+
+test "a slip anywhere in either list is refused, with its line" (
+  above: List<Listed>,
+  slip: Slip,
+  listed: Listed,
+  below: List<Listed>,
+) {
+  start = "- a\n" + written(above) + slip.line(listed)
+  line = lines.split(start).size
+  text = start + written(below)
+  expect refused_line(() => parse_forbidden(text).size) == line
+  expect refused_line(() => parse_template("Term\n{text}").size) == line + 1
+}
+
+test "a soft break at either end of a line is only a margin" {
+  for each in SoftBreak.all {
+    phrases = parse_forbidden("{each.text}- a{each.text}\n{each.text}\n- b")
+    expect phrases.map(phrase => phrase.key) == ["a", "b"]
+  }
+}
