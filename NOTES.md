@@ -25,6 +25,7 @@
 - A phrase's case is ignored by Unicode's default rules, so ß matches ss, and the Turkish İ and ı don't match i.
 - A space beside punctuation is ignored between digits too, so "1. 2" matches "1.2".
 - Low quotes such as „ count as curly quotes, but « and » don't. The control character U+001E, which is Word's non-breaking hyphen, counts as a dash.
-- A line ends with LF, CR LF or a lone CR.
+- A line ends with LF, CR LF or a lone CR. A soft line break or a page break is only whitespace in a draft, and a list with one in the middle of a line is refused.
+- A phrase can't begin with a dash, so a list with `-- PHRASE` or a divider such as `-----` is refused.
 - A draft's problems are listed by kind: missing clauses and then order violations, both in the template's order, and then forbidden phrases in the draft's order. A phrase that runs over several lines has the number of its first.
 - A file with a NUL in it isn't plain text, and is refused like one that isn't UTF-8. So is one that begins as RTF, PDF, PostScript, XML, HTML or a web archive does, whatever its name.

@@ -16,6 +16,8 @@ pub data Policy { clauses: List<Clause>, forbidden: List<Phrase> }
 
 pub table Mistake       | message: LogLine {
   empty_phrase          | "there is no phrase after the dash"
+  second_dash           | "a phrase can't begin with a dash, and a divider has to begin with #"
+  soft_break            | "there is a soft line break or a page break in this line, so retype it"
   phrase_before_clause  | "a phrase comes before any clause's name"
   clause_without_phrase | "this clause needs a line of the form \"- PHRASE\" below it"
   repeated_clause       | "an earlier clause has the same name"
@@ -29,17 +31,22 @@ pub data Invalid { line: Int?, mistake: Mistake }
 type Content = name(Text) | phrase(Phrase)
 type Entry { line: Int, content: Content }
 
+// An editor may show these as a new line, so what follows one may be meant as another entry.
+fn is_soft_break(c: Char) -> Bool { c is '\u{b}' | '\u{c}' | '\u{85}' | '\u{2028}' | '\u{2029}' }
+
 // Returns the lines that are neither blank nor comments.
 fn read_entries(text: Str) -> List<Entry> {
   var entries = List<Entry>()
   for index, untrimmed in lines.split(text) {
     line = index + 1
     trimmed = unicode.trim(untrimmed)
+    if trimmed.chars.any(is_soft_break) { fail Invalid { line, mistake: :soft_break } }
     if trimmed.starts_with("#") or folding.key_of(trimmed).is_empty() { continue }
 
     if trimmed.strip_prefix("-") is some(wording) {
       key = folding.key_of(wording)
       if key.is_empty() { fail Invalid { line, mistake: :empty_phrase } }
+      if key.starts_with("-") { fail Invalid { line, mistake: :second_dash } }
       entries.push(Entry { line, content: :phrase(Phrase { wording: unicode.trim(wording), key }) })
     } else {
       entries.push(Entry { line, content: :name(trimmed) })
