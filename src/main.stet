@@ -78,6 +78,7 @@ fn check_draft(firm: Checker, file: cli.File) -> (Outcome, Text) {
   claim read_plain_text.calls.size == 1
   claim before read_plain_text(opened) { opened == file }
   claim (result.0 is :not_checked) == (read_plain_text failed _)
+  claim every read_plain_text(_) failed e { result.1 == report.not_checked(file.text(), e.reason) }
   claim every read_plain_text(_) returned text {
     spec draft = folding.fold(text)
     spec findings = firm.check(draft)
@@ -152,6 +153,7 @@ fn main() -> u8 {
     after cli.read<Options>(_, _, _, _, _) returned _ { check_drafts returned 0 }
   }
 
+  claim after load_checker returned _ { check_drafts called }
   claim if load_checker failed _ { result == 2 and check_drafts never called }
 
   // If a second list replaced the first, a draft that breaks the first would pass.
