@@ -60,4 +60,4 @@ The proofs rely on the claims of Stet's libraries, above all that multi_search's
 
 The tests compare the command's whole output with a slow model (src/model.tests), on generated drafts that have curly quotes, dashes, invisible characters, separate accents, ß and each kind of line ending. Folding is also tried on every character up to U+1FFFF. The scripts in test/ run the built program on real files and on very large ones.
 
-That a quotation's span lies inside the draft is checked at run time, and the program would stop if it didn't. Nothing tests the refusal of lists that are too large to search for, which would take gigabytes.
+That a quotation's span lies inside the draft is checked at run time, and the program would stop if it didn't.

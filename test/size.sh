@@ -37,3 +37,18 @@ code=0
 "$PROGRAM" -t template -f forbidden hidden > out || code=$?
 [ "$code" = 1 ]
 grep -q '^  forbidden: "banned wording 7."$' out
+
+# A list that's too large to search for is refused, and no draft passes.
+LC_ALL=C awk 'BEGIN {
+  srand(1)
+  for (n = 0; n < 50000; n++) {
+    printf "- x"
+    for (i = 0; i < 100; i++) printf "%c%c%c", 33 + int(rand() * 94), 195 + int(rand() * 29), 128 + int(rand() * 64)
+    print ""
+  }
+}' > endless
+code=0
+"$PROGRAM" -t template -f endless draft-0 > out 2> err || code=$?
+[ "$code" = 2 ]
+[ ! -s out ]
+grep -q 'too many, or too long' err
