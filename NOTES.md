@@ -2,10 +2,13 @@
 
 ## Open questions about the spec
 - **Does a table of contents or a cross-reference place a clause?** Today it does. The spec says "earliest occurrence", and line breaks are ignored, so a phrase counts wherever it stands. A draft whose contents page is in order passes the order check whatever its body does.
-- **Does part of a word count?** For a clause, no: "Term" isn't found in "determine", nor "Limited liability" in "Unlimited liability". For a forbidden phrase, yes, since a miss costs more than a false alarm: "perpetual" is found in "perpetually".
+- **Does part of a word count?** For a clause, no: "Term" isn't found in "determine", nor "Limited liability" in "Unlimited liability". For a forbidden phrase, yes, since a miss costs more than a false alarm: "perpetual" is found in "perpetually", but also "as is" in "has issued".
+- **Does punctuation end a word?** Today it does. So the clause "Exclusive licence" is found in "Non-exclusive licence", and "Section 1" in "Section 1.2", and a draft without that clause can pass.
 - **Which clause broke the order?** Every clause that fails to come after all those that the template lists before it. It's told to follow whichever of them stands last in the draft. So moving the first clause to the end reports each of the others, and all of them name the first.
 - **Should several forbidden lists add up?** The spec has one list, so today a second `-f` is refused.
-- **Does a hyphen at the end of a line join a word?** Today it doesn't, since the spec only ignores case and whitespace. So in a draft that was hyphenated for print, "unlim-" and then "ited" on the next line isn't "unlimited", and a forbidden phrase can be missed.
+- **Does a hyphen at the end of a line join a word?** Today it doesn't, since the spec only ignores case and whitespace. So in a draft that was hyphenated for print, "unlim-" and then "ited" on the next line isn't "unlimited", and a forbidden phrase can be missed. The same goes for a soft hyphen there, and for a page's header, a line number or Markdown's `**` inside a phrase.
+- **Should look-alike characters match?** Today only curly quotes and dashes do. A forbidden phrase is missed if it has ´, ` or ʼ for an apostrophe, full-width or Cyrillic letters for Latin ones, or an apostrophe that an earlier conversion garbled.
+- **Should the lists be stricter?** Three slips are accepted today, and each can let a bad draft pass. Quotes or a `# comment` on a phrase's line become part of the phrase. If a clause's name begins with `#`, its phrases join the clause above. And an empty forbidden list gives no warning.
 
 ## Rules that must always hold
 1. A draft passes exactly when it has every required clause, in the template's order, and no forbidden phrase.

@@ -25,13 +25,14 @@ The template has each clause's name, in order, and below it a line for each head
     - Fees and Payment
     - The Client shall pay
 
-The forbidden list has only `- PHRASE` lines. A run takes one of each file, and refuses a second `--template` or `--forbidden`. Both files may have blank lines, and comment lines that begin with `#`.
+The forbidden list has only `- PHRASE` lines. A run takes one of each file, and refuses a second `--template` or `--forbidden`. Both files may have blank lines, and comment lines that begin with `#`. All that follows a dash is the phrase, so don't add quotes or a comment to it.
 
 ## How phrases match
 - Case is ignored. Any run of whitespace, line breaks included, counts as one space between two words. Beside punctuation, or in a script without spaces such as Chinese, it's ignored. So "non-compete" is found even if a line ends after its hyphen.
 - Curly quotes match straight ones, and dashes match hyphens. Invisible characters, such as soft hyphens and control characters, are ignored. Accents count.
 - A clause's phrase has to be whole words. A forbidden phrase is also found in part of a word.
 - A clause is placed at the first occurrence of any of its phrases, even in a table of contents or a cross-reference. So choose phrases that only the clause itself would use.
+- A phrase isn't found if a word in it is hyphenated for print ("unlim-" and then "ited"), or if a page's header or a line number comes in the middle of it. So export drafts without those.
 
 ## What's proved
 A draft and the phrases are first *folded*, which removes the differences of case, spacing and typography that are listed above. These are proved for any two lists, as they were read, and any folded draft. They cover runs that finish, and don't rule out a crash.
@@ -49,14 +50,15 @@ A draft and the phrases are first *folded*, which removes the differences of cas
 
 **The command** (src/main.stet), once its options and both lists have been accepted:
 - Each draft is read and has its own report printed, in the order given. Only a failure to print stops that early.
-- A draft that couldn't be read never counts as a pass. The exit code is 0 exactly when every draft passed and every report was printed.
+- A draft that couldn't be read gets the report for that, and never counts as a pass. The exit code is 0 exactly when every draft passed and every report was printed.
 
 The proofs rely on the claims of Stet's libraries, above all that multi_search's `find` returns the leftmost and longest match.
 
 ## What's only tested
 - Folding, what counts as a whole word, and the way back from a folded phrase to its place in the draft. So "whatever its case or spacing" is tested, and so is which place a line number is worked out for.
 - The wording of each heading and entry, with the names and quotations in it, and that the shorter of two phrases that start together is quoted.
-- Reading the options and the two lists, and handing those lists to the checker. That includes refusing a second list, or a file that isn't plain UTF-8.
+- Reading the options, the drafts and the two lists, and handing those lists to the checker. That includes refusing a second list, a slip in a list's layout, or a file that isn't plain text in UTF-8. Other formats are recognized only by how they begin.
+- Whether an exit code other than 0 is 1 or 2.
 
 The tests compare the command's whole output with a slow model (src/model.tests), on generated drafts that have curly quotes, dashes, invisible characters, separate accents, ß and each kind of line ending. Folding is also tried on every character up to U+1FFFF. The scripts in test/ run the built program on real files and on very large ones.
 
