@@ -228,3 +228,45 @@ test "a draft in another format isn't checked, but one that only resembles it is
     }
   })
 }
+
+fn check_texts(template: Str, forbidden: Str, draft: Str) -> CommandResult {
+  write_file("template", template)
+  write_file("forbidden", forbidden)
+  write_file("draft", draft)
+  check_files("draft")
+}
+
+fn failure(report: Str) -> CommandResult { CommandResult { exit_code: 1, stdout: "{report}\n" } }
+
+const payment = "Payment\n- Fees and Payment\n"
+
+test "a word that's split at a line's end hides no phrase" with scenarios {
+  with_tool(() => {
+    draft = "1. Fees and Pay-\nment\nThe Client accepts unlim-\n  ited liability.\n"
+      + "A non-\ncompete applies.\n"
+    expect check_texts(payment, "- unlimited liability\n- non-compete\n", draft) == failure("""
+      draft: FAIL, 2 problems
+        forbidden: "unlimited liability"
+          line 3: "The Client accepts «unlim- ited liability»."
+        forbidden: "non-compete"
+          line 5: "A «non- compete» applies."
+      """)
+  })
+}
+
+test "a dash between two letters makes no difference, but isn't a space" with scenarios {
+  with_tool(() => {
+    draft = "Fees and Pay\u{ad}\nment\nNo noncompete.\nNo non – compete.\nNo non-com-\r\npete.\n"
+      + "No third-party rights.\n"
+    expect check_texts(payment, "- non-compete\n- noncompete\n- third party\n", draft)
+      == failure("""
+        draft: FAIL, 3 problems
+          forbidden: "non-compete"
+            line 3: "No «noncompete»."
+          forbidden: "non-compete"
+            line 4: "No «non – compete»."
+          forbidden: "non-compete"
+            line 5: "No «non-com- pete»."
+        """)
+  })
+}
