@@ -155,3 +155,57 @@ test "an uncommon dash or a control character hides no phrase" {
   // DOS ends a file with this.
   expect occurrences(check_draft("A\n- a", "- perpetual\u{1a}", "perpetual")) == [(0, 0)]
 }
+
+table Hyphen   | text: Str {
+  plain        | "-"
+  typeset      | "\u{2010}"
+  non_breaking | "\u{2011}"
+  word         | "\u{1e}"
+  soft         | "\u{ad}"
+}
+
+const line_breaks: List<Text> = ["\n", "\r", " \r\n    ", "\n\n\u{c}", "\u{200b}\n"]
+
+// Returns what's wrong with a draft, without where it is.
+fn problems(findings: Checked) -> (List<Size>, List<Violation>, List<Size>) {
+  (findings.missing, findings.violations, findings.forbidden.map(found => found.phrase))
+}
+
+test "hyphenating a draft's words never changes its problems" (
+  clauses: model.Clauses,
+  parts: List<model.Part>,
+) {
+  draft = model.spell(parts)
+  var hyphenated = ""
+  for at, piece in draft {
+    hyphenated.add(piece.written)
+    if model.is_letter(piece) and model.is_letter(draft.get(at + 1)) and Sim.below(3) != 1 {
+      hyphenated.add(sim.one_of(Hyphen.all).text + sim.one_of(line_breaks))
+    }
+  }
+
+  (template, forbidden) = (model.template_text(clauses), model.forbidden_text(model.Wording.all))
+  expect problems(check_draft(template, forbidden, hyphenated))
+    == problems(check_draft(template, forbidden, model.draft_text(draft)))
+}
+
+test "a word may be hyphenated in any script, and after an accent or a vowel sign" {
+  for (start, end) in [
+    ("Ré", "sil"),
+    ("İ", "ş"),
+    ("Maß", "ﬁ"),
+    ("от", "каз"),
+    ("कि", "ताब"),
+    ("ก", "ข"),
+    ("a", "条"),
+  ] {
+    template = "Whole\n- {start}{end}\nStart\n- {start}\nEnd\n- {end}"
+    expected = problems(check_draft(template, "- {start}{end}", "{start}{end}"))
+    for hyphen in Hyphen.all {
+      for line_break in line_breaks {
+        draft = "{start}{hyphen.text}{line_break}{end}"
+        expect problems(check_draft(template, "- {start}{end}", draft)) == expected
+      }
+    }
+  }
+}

@@ -52,11 +52,26 @@ pub table Wording | written: Str | reads: Str {
   possessive      | "b\u{2019}s" | "b's"
   quoted          | "\"a\""      | "\"a\""
   hyphenated      | "a-1"        | "a-1"
+  compound        | "b - a"      | "ba"
+  two_dashes      | "b--a"       | "b--a"
   ideograph       | "条"         | "条"
 }
 
 // Pieces that are drawn one at a time seldom spell a long phrase, so a draft has whole ones too.
 pub type Part = piece(Piece) | wording(Wording)
+
+// What may split a wording, or join it to the next.
+const splits: List<List<Piece>> = [
+  [:hyphen],
+  [:dash],
+  [:hyphen, :space],
+  [:space, :hyphen, :lf],
+  [:hyphen, :lf],
+  [:hyphen, :space, :cr_lf, :tab],
+  [:dash, :lf],
+  [:soft_hyphen, :cr],
+  [:soft_hyphen, :space],
+]
 
 // Returns a draft, with each wording in a spelling that's chosen at random.
 pub fn spell(parts: [Part]) -> List<Piece> {
@@ -70,6 +85,7 @@ pub fn spell(parts: [Part]) -> List<Piece> {
           draft.push(sim.one_of(spellings))
           if c == ' ' and Sim.below(2) == 1 { draft.push(sim.one_of(spellings)) }
           if Sim.below(6) == 1 { draft.push(:zero_width) }
+          if Sim.below(6) == 1 { draft.append(sim.one_of(splits)) }
         }
 
         if Sim.below(2) == 1 { draft.push(sim.one_of([Piece.space, :lf, :cr, :cr_lf])) }
@@ -104,9 +120,34 @@ pub fn forbidden_text(forbidden: [Wording]) -> Text {
 // A character as it's read, and the index of the piece that it's from.
 data Reading { c: Char, piece: Size }
 
+pub fn is_letter(piece: Piece?) -> Bool {
+  piece?.reads is some("a" | "b" | "s" | "ss" | "e" | "é" | "条")
+}
+
+fn shown_before(draft: [Piece], at: Size) -> Piece? {
+  draft[..at].last_where(piece => piece.reads != "")
+}
+
+// Returns the indexes of the pieces that are only there because a word was split at a line's end.
+fn hyphenation(draft: [Piece]) -> List<Int> {
+  var indexes = List<Int>()
+  for at, piece in draft {
+    if piece is not :hyphen | :soft_hyphen or not is_letter(shown_before(draft, at)) { continue }
+    rest = draft[at + 1..]
+    next = rest.find_where(later => later.reads is not "" | " ") else continue
+    if is_letter(rest[next]) and rest[..next].any(ends_line) {
+      for index in at..=at + next { indexes.push(index) }
+    }
+  }
+
+  indexes
+}
+
 fn read_draft(draft: [Piece]) -> List<Reading> {
+  unread = hyphenation(draft)
   var readings = List<Reading>()
   for piece, each in draft {
+    if unread.has(piece) { continue }
     for c in each.reads.chars {
       if c != ' ' or readings.last()?.c != ' ' { readings.push(Reading { c, piece }) }
     }
@@ -131,24 +172,37 @@ fn splits_word(readings: [Reading], at: Int) -> Bool {
   is_in_word(readings, at - 1) and is_in_word(readings, at)
 }
 
+// Returns the indexes of the readings that have to match: all but a dash between two letters.
+fn significant(draft: [Piece], readings: [Reading]) -> List<Size> {
+  var indexes = List<Size>()
+  for at, each in readings {
+    sides = [at - 1, at + 1].map(side => readings.get(side).map(found => draft[found.piece]))
+    if each.c != '-' or not sides.all(is_letter) { indexes.push(at) }
+  }
+
+  indexes
+}
+
 // The pieces from `start` to `end` hold the wording with this index.
 pub data Occurrence { wording: Size, start: Size, end: Size, is_whole_words: Bool }
 
 // Returns every occurrence, in the draft's order, and then in the list's.
 pub fn occurrences(draft: [Piece], wordings: [Wording]) -> List<Occurrence> {
   readings = read_draft(draft)
+  indexes = significant(draft, readings)
   var found = List<Occurrence>()
-  for at in 0..readings.size {
+  for at in 0..indexes.size {
     for wording, each in wordings {
       wanted = each.reads.char_list()
-      here = readings[at..].first_items(wanted.size)
-      if here.map(reading => reading.c) != wanted { continue }
+      here = indexes[at..].first_items(wanted.size)
+      if here.map(index => readings[index].c) != wanted { continue }
 
+      (first, last) = (here[0], here[here.size - 1])
       found.push(Occurrence {
         wording,
-        start: here[0].piece,
-        end: here[here.size - 1].piece + 1,
-        is_whole_words: not splits_word(readings, at) and not splits_word(readings, at + here.size),
+        start: readings[first].piece,
+        end: readings[last].piece + 1,
+        is_whole_words: not splits_word(readings, first) and not splits_word(readings, last + 1),
       })
     }
   }

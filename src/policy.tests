@@ -25,6 +25,16 @@ test "the forbidden list keeps one of each phrase, and may be empty" {
   expect parse_forbidden("").is_empty()
 }
 
+test "a dash tells two clauses' names apart, though it doesn't tell two phrases apart" {
+  expect parse_template("Re-lease\n- a\nRelease\n- b").size == 2
+  expect parse_template("Re-lease\n- a\nRE – LEASE\n- b") fails Invalid {
+    line: 3,
+    mistake: :repeated_clause,
+  }
+
+  expect parse_forbidden("- re-lease\n- release\n- re – lease").size == 1
+}
+
 test "a template isn't taken for a forbidden list" {
   expect parse_forbidden("Term\n- term") fails Invalid { line: 1, mistake: :not_a_phrase }
 }
