@@ -6,7 +6,6 @@
 - **Does punctuation end a word?** Today it does. So the clause "Exclusive licence" is found in "Non-exclusive licence", and "Section 1" in "Section 1.2", and a draft without that clause can pass.
 - **Which clause broke the order?** Every clause that fails to come after all those that the template lists before it. It's told to follow whichever of them stands last in the draft. So moving the first clause to the end reports each of the others, and all of them name the first.
 - **Should several forbidden lists add up?** The spec has one list, so today a second `-f` is refused.
-- **Does a hyphen at the end of a line join a word?** Today it doesn't, since the spec only ignores case and whitespace. So in a draft that was hyphenated for print, "unlim-" and then "ited" on the next line isn't "unlimited", and a forbidden phrase can be missed. The same goes for a soft hyphen there, and for a page's header, a line number or Markdown's `**` inside a phrase.
 - **Should look-alike characters match?** Today only curly quotes and dashes do. A forbidden phrase is missed if it has ´, ` or ʼ for an apostrophe, full-width or Cyrillic letters for Latin ones, or an apostrophe that an earlier conversion garbled.
 - **Should the lists be stricter?** Three slips are accepted today, and each can let a bad draft pass. Quotes or a `# comment` on a phrase's line become part of the phrase. If a clause's name begins with `#`, its phrases join the clause above. And an empty forbidden list gives no warning.
 
@@ -20,14 +19,16 @@
 7. A draft that couldn't be checked never looks like a pass, and doesn't stop the others from being checked.
 8. No list that I name is left out of the check. A command with a second template or forbidden list is refused, and checks nothing.
 9. A report lists each problem once, and its heading says how many there are.
+10. Hyphenating a word of a draft at a line's end, between two letters, never changes which problems are found.
 
 ## Other rules
 - Two clauses that start at the same character don't increase, so the later one in the template is out of order, and only the first is ever named as the one to follow. Two on one line are ordered by where they stand in it.
 - If two of a clause's phrases start at its placement, the shorter one is quoted.
-- A forbidden phrase that's listed twice is reported once for each occurrence. The forbidden list may be empty, but a template may not, and no two of its clauses may have the same name.
+- A forbidden phrase that's listed twice is reported once for each occurrence. The forbidden list may be empty, but a template may not, and no two of its clauses may have the same name. A dash is enough to tell two names apart.
 - A phrase's case is ignored by Unicode's default rules, so ß matches ss, and the Turkish İ and ı don't match i.
 - A space beside punctuation is ignored between digits too, so "1. 2" matches "1.2".
 - Low quotes such as „ count as curly quotes, but « and » don't. The control character U+001E, which is Word's non-breaking hyphen, counts as a dash.
+- A soft hyphen at a line's end only counts as a hyphen if it comes directly after the letter. Word's optional hyphen, U+001F, is ignored like any control character.
 - A line ends with LF, CR LF or a lone CR. A soft line break or a page break is only whitespace in a draft, and a list with one in the middle of a line is refused.
 - A phrase can't begin with a dash, so a list with `-- PHRASE` or a divider such as `-----` is refused.
 - A draft's problems are listed by kind: missing clauses and then order violations, both in the template's order, and then forbidden phrases in the draft's order. A phrase that runs over several lines has the number of its first.

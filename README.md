@@ -28,11 +28,12 @@ The template has each clause's name, in order, and below it a line for each head
 The forbidden list has only `- PHRASE` lines. A run takes one of each file, and refuses a second `--template` or `--forbidden`. Both files may have blank lines, and comment lines that begin with `#`. All that follows a dash is the phrase, so don't add quotes or a comment to it.
 
 ## How phrases match
-- Case is ignored. Any run of whitespace, line breaks included, counts as one space between two words. Beside punctuation, or in a script without spaces such as Chinese, it's ignored. So "non-compete" is found even if a line ends after its hyphen.
-- Curly quotes match straight ones, and dashes match hyphens. Invisible characters, such as soft hyphens and control characters, are ignored. Accents count.
+- Case is ignored. Any run of whitespace, line breaks included, counts as one space between two words. Beside punctuation, or in a script without spaces such as Chinese, it's ignored.
+- A single dash between two letters makes no difference, even with whitespace beside it. So "non-compete", "noncompete" and "non – compete" find each other, and count as one if several are listed, and "unlimited" is found where a line ends after "unlim-". That also means that "re-sign" matches "resign". A soft hyphen that ends a line between two letters counts as a hyphen. A dash doesn't match a space, so list both "third party" and "third-party".
+- Curly quotes match straight ones, and dashes match hyphens. Invisible characters, such as control characters and other soft hyphens, are ignored. Accents count.
 - A clause's phrase has to be whole words. A forbidden phrase is also found in part of a word.
 - A clause is placed at the first occurrence of any of its phrases, even in a table of contents or a cross-reference. So choose phrases that only the clause itself would use.
-- A phrase isn't found if a word in it is hyphenated for print ("unlim-" and then "ited"), or if a page's header or a line number comes in the middle of it. So export drafts without those.
+- A phrase isn't found if a page's header or a line number comes in the middle of it. So export drafts without those.
 
 ## What's proved
 A draft and the phrases are first *folded*, which removes the differences of case, spacing and typography that are listed above. These are proved for any two lists, as they were read, and any folded draft. They cover runs that finish, and don't rule out a crash.

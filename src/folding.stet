@@ -8,13 +8,15 @@ pub type Folded {
   // The text as it was given, but with each accent joined to its letter. It has the same lines.
   pub readonly source: Text,
   // In lower case, with plain punctuation. Whitespace is one space between two words, and nothing
-  // beside any other character, since a line may be wrapped there with or without a space.
+  // beside any other character, since a line may be wrapped there with or without a space. A
+  // single dash between two letters is left out, since it may only be there to split a word.
   pub readonly text: Text,
   // For each byte of `text`, where the letter that it came from starts in `source`.
   origins: List<Size>,
 }
 
 const word_hyphen = '\u{1e}'  // Word's non-breaking hyphen, which is a control character
+const soft_hyphen = '\u{ad}'
 
 // A word processor puts these in place of the marks that were typed.
 fn plain_punctuation(c: Char) -> Char {
@@ -32,6 +34,9 @@ fn is_dash(c: Char) -> Bool {
     or c == word_hyphen
 }
 
+// The dashes that belong inside a word.
+fn is_hyphen(c: Char) -> Bool { c is '-' | '\u{2010}' | '\u{2011}' or c == word_hyphen }
+
 fn is_invisible(c: Char) -> Bool {
   unicode.is_default_ignorable(c)
     or (unicode.category(c) is :control and not c.is_space() and c != word_hyphen)
@@ -47,7 +52,7 @@ pub fn fold(original: Str) -> Folded {
     if c.is_space() {
       if not ends_with_separator(text) { text.push(' ') }
     } else if is_lone_ascii or not is_invisible(c) {
-      if text.ends_with(" ") and not joins_into_words(c) {
+      if text.bytes.last() is some(' ' | '-') and is_last_left_out(source, text, origins, c, at) {
         _ = text.pop()
         origins.truncate(text.size)
       }
@@ -69,10 +74,47 @@ pub fn fold(original: Str) -> Folded {
   Folded { source, text, origins }
 }
 
+// Whether the space or the dash that ends `text` is left out, now that `c` follows it at `at`.
+fn is_last_left_out(source: Str, text: Str, origins: [Size], c: Char, at: Size) -> Bool {
+  is_space = text.ends_with(" ")
+  if is_space and not joins_into_words(c) { return true }
+  if text.size < 2 { return false }
+
+  // This only saves time. A soft hyphen would lie between the letter and the space.
+  left = origins[text.size - 2]
+  if is_space and origins[text.size - 1] - left <= soft_hyphen.utf8_size() { return false }
+  dash_between(source, left, at) is not none
+}
+
 fn ends_with_separator(text: Str) -> Bool {
   var rest = text
   rest.next_back() is some(last) and not joins_into_words(last)
 }
+
+// What a dash between two letters does.
+type Dash =
+  | hyphenates  // It's a hyphen at a line's end, so it may not belong to the word.
+  | separates
+
+// Returns the dash between the characters that start at `left` and `right`, if both are letters.
+// All that may lie between them is one dash, whitespace and invisible characters.
+fn dash_between(source: Str, left: Size, right: Size) -> Dash? {
+  (before, gap_start) = letter_at(source, left)
+  (after, _) = letter_at(source, right)
+  if not begins_letter(before) or not begins_letter(after) { return none }
+
+  gap = source[gap_start..right]
+  ends_line = gap.has('\n') or gap.has('\r')
+  (touching, _) = unicode.split_prefix_where(gap, c => not c.is_space())
+  if gap.chars.any(is_dash) {
+    return if ends_line and touching.chars.any(is_hyphen) { :hyphenates } else { :separates }
+  }
+
+  if ends_line and touching.chars.any(c => c == soft_hyphen) { :hyphenates } else { none }
+}
+
+// False of a digit or a sign, and of what's only the later part of a letter.
+fn begins_letter(c: Char) -> Bool { unicode.is_letter(c) and not can_attach(c) }
 
 // Returns a letter's first character, and where the letter ends. Here a letter is any character,
 // together with its accents and anything invisible that comes before one of them.
@@ -119,6 +161,9 @@ fn fold_letter(letter: Str) -> Text {
 // Returns the bytes to search a folded draft for. They are empty if the phrase shows nothing.
 pub fn key_of(phrase: Str) -> Text { fold(phrase).text.trim() }
 
+// Returns what tells a clause's name from the others. Unlike a phrase's key, it has every dash.
+pub fn key_of_name(name: Str) -> Text { unicode.split_where(name, is_dash).map(key_of).join("-") }
+
 // Returns the whole letters of `source` that a span of `text` came from.
 pub fn Folded.source_span(self, span: Span) -> Span {
   require span.start < span.end <= @text.size
@@ -129,17 +174,26 @@ pub fn Folded.source_span(self, span: Span) -> Span {
 
 // Whether a span of `text` neither starts nor ends in the middle of a word.
 pub fn Folded.is_whole_words(self, span: Span) -> Bool {
-  not is_inside_word(@text, span.start) and not is_inside_word(@text, span.end)
+  not @is_inside_word(span.start) and not @is_inside_word(span.end)
 }
 
-fn is_inside_word(text: Str, at: Size) -> Bool {
-  require at <= text.size
+fn Folded.is_inside_word(self, at: Size) -> Bool {
+  require at <= @text.size
 
-  if not text.is_boundary(at) { return true }  // It's even inside a character.
-  var before = text[..at], after = text[at..]
+  if not @text.is_boundary(at) { return true }  // It's even inside a character.
+  var before = @text[..at], after = @text[at..]
   left = before.next_back() else return false
   right = after.next_char() else return false
-  joins_into_words(left) and joins_into_words(right)
+  match @dash_at(at) {
+    some(:separates) => false
+    some(:hyphenates) | none => joins_into_words(left) and joins_into_words(right)
+  }
+}
+
+// Returns the dash that was left out of `text` at this offset, if there was one.
+fn Folded.dash_at(self, at: Size) -> Dash? {
+  (left, right) = (@origins[at - 1], @origins[at])
+  if left == right { none } else { dash_between(@source, left, right) }
 }
 
 // In a script that's written without spaces, a word may begin at any letter.

@@ -12,7 +12,7 @@ test "a run of whitespace is one space between two words, and nothing elsewhere"
 }
 
 test "typography hides no wording" {
-  expect key_of("party\u{2019}s \u{201c}non\u{2011}compete\u{201d}") == "party's\"non-compete\""
+  expect key_of("party\u{2019}s \u{201c}non\u{2011}compete\u{201d}") == "party's\"noncompete\""
   expect key_of("\u{feff}un\u{ad}limited \u{200b} con\u{fb01}dence") == "unlimited confidence"
   expect key_of("re\u{301}siliation") == key_of("r\u{e9}siliation")
   expect key_of("resiliation") != key_of("résiliation")
@@ -108,14 +108,29 @@ fn line_endings(text: Str) -> List<Text> {
   text.replace("\r\n", "\0").char_list().filter(c => c is '\0' | '\r' | '\n').map(c => "{c}")
 }
 
+fn is_blank(c: Char) -> Bool { c.is_space() or unicode.is_default_ignorable(c) }
+
+// Whether a soft hyphen between these would end a line between two letters.
+fn splits_word(before: Str, after: [Char]) -> Bool {
+  next = after.find_where(c => not is_blank(c)) else return false
+  last = before.char_list().last_where(c => not can_attach(c)) else return false
+  unicode.is_letter(last)
+    and unicode.is_letter(after[next])
+    and not can_attach(after[next])
+    and after[..next].any(c => c is '\r' | '\n')
+}
+
 test "folding by letters is the same as folding the whole text, and keeps its lines" (
   picks: List<u8>,
 ) {
   choices = awkward.char_list()
-  var original = "", visible = ""
-  for pick in picks {
-    c = choices[Int(pick) % choices.size]
+  chars = picks.map(pick => choices[Int(pick) % choices.size])
+  var original = "", visible = "", is_split = false
+  for at, c in chars {
     original.push_char(c)
+    is_split =
+      (is_split and is_blank(c)) or (c == '\u{ad}' and splits_word(visible, chars[at + 1..]))
+    if is_split { continue }
     if not unicode.is_default_ignorable(c) { visible.push_char(c) }
   }
 
@@ -144,7 +159,23 @@ fn chars_with(property: Str) -> List<Char> {
 const record_separator = '\u{1e}'  // Word writes this for a non-breaking hyphen.
 
 test "all that Unicode calls a dash matches a hyphen" {
-  for dash in chars_with("Dash") + [record_separator] { expect key_of("a{dash}b") == "a-b" }
+  for dash in chars_with("Dash") + [record_separator] {
+    expect key_of("1{dash}b") == "1-b"
+    expect key_of("a{dash}b") == "ab"
+  }
+}
+
+test "only a single dash between two letters is left out" {
+  expect key_of("a-b - c\n–\nd") == "abcd"
+  expect key_of("-a--b - - c-1-d.-e-") == "-a--b--c-1-d.-e-"
+}
+
+test "a soft hyphen only joins two letters where it ends a line" {
+  expect key_of("a\u{ad}\nb\u{ad} \r\n c") == "abc"
+  expect key_of("a\u{ad} b\n\u{ad}c \u{ad}\nd\u{ad}\n1\u{ad}\ne") == "a b c d 1 e"
+
+  // The vowel of a Hangul syllable isn't a letter by itself.
+  expect key_of("=\u{1161}\u{ad}\na\u{ad}\n\u{1161}") == "=\u{1161} a \u{1161}"
 }
 
 test "all that Unicode calls ignorable or a control is ignored, unless it's whitespace" {

@@ -66,7 +66,10 @@ pub fn parse_template(text: Str) -> List<Clause> {
     line = entry.line
     match entry.content {
       :name(name) => {
-        if not names.add(folding.key_of(name)) { fail Invalid { line, mistake: :repeated_clause } }
+        if not names.add(folding.key_of_name(name)) {
+          fail Invalid { line, mistake: :repeated_clause }
+        }
+
         if entries.get(index + 1)?.content is not some(:phrase(_)) {
           fail Invalid { line, mistake: :clause_without_phrase }
         }
