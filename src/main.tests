@@ -270,3 +270,62 @@ test "a dash between two letters makes no difference, but isn't a space" with sc
         """)
   })
 }
+
+test "a clause isn't found inside a longer word or number" with scenarios {
+  with_tool(() => {
+    template = "Licence\n- Exclusive licence\nScope\n- Section 1\nTerm\n- 3. Term\n"
+      + "Liability\n- Limited liability\n"
+    draft =
+      "2. Non-exclusive licence\nSee Section 1.2 below.\n4.3. Term\n5. Un-\nlimited liability\n"
+    expect check_texts(template, "", draft) == failure("""
+      draft: FAIL, 4 problems
+        missing: "Licence"
+          looked for "Exclusive licence"
+        missing: "Scope"
+          looked for "Section 1"
+        missing: "Term"
+          looked for "3. Term"
+        missing: "Liability"
+          looked for "Limited liability"
+      """)
+  })
+}
+
+test "any other dash or dot ends a word, and a template may have comments" with scenarios {
+  with_tool(() => {
+    template = """
+      # The firm's clauses
+      Scope
+      # agreed in May
+      - Section 1
+      # - Part 1
+      - Article 1
+
+      # Money
+      Fees
+      - "Fees" means
+      Order
+      - Order#1
+      Licence
+      - Exclusive licence
+      Term
+      - Term
+      Notices
+      - Notices
+      Law
+      - Governing Law
+
+      """
+    draft = """
+      This long-term deal replaces the non-exclusive licence.
+      Section 1. 2 copies are signed.
+      “Fees” means the sums in Order #1.
+      PART B—Exclusive licence—The Client alone may use it.
+      5-Term
+      Part C - Notices - These are in writing.
+      Governing Law- English law applies.
+
+      """
+    expect check_texts(template, "", draft) == CommandResult { stdout: "draft: PASS\n" }
+  })
+}
