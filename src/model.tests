@@ -54,6 +54,10 @@ pub table Wording | written: Str | reads: Str {
   hyphenated      | "a-1"        | "a-1"
   compound        | "b - a"      | "ba"
   two_dashes      | "b--a"       | "b--a"
+  number          | "1"          | "1"
+  numbered        | "1."         | "1."
+  fraction        | ".1"         | ".1"
+  decimal         | "1.1"        | "1.1"
   ideograph       | "条"         | "条"
 }
 
@@ -168,8 +172,22 @@ fn is_in_word(readings: [Reading], at: Int) -> Bool {
   readings.get(at)?.c is some('a'..='z' | 'é' | '1')
 }
 
-fn splits_word(readings: [Reading], at: Int) -> Bool {
-  is_in_word(readings, at - 1) and is_in_word(readings, at)
+// Whether the reading is a hyphen that's directly between two letters, or a dot between two digits.
+fn is_joiner(draft: [Piece], readings: [Reading], at: Int) -> Bool {
+  piece = readings.get(at)?.piece else return false
+  (before, after) =
+    (shown_before(draft, piece), draft[piece + 1..].first_where(later => later.reads != ""))
+  match draft[piece] {
+    :hyphen => is_letter(before) and is_letter(after)
+    :stop => before == Piece.digit and after == Piece.digit
+    else => false
+  }
+}
+
+fn splits_word(draft: [Piece], readings: [Reading], at: Int) -> Bool {
+  (is_in_word(readings, at - 1) and is_in_word(readings, at))
+    or is_joiner(draft, readings, at - 1)
+    or is_joiner(draft, readings, at)
 }
 
 // Returns the indexes of the readings that have to match: all but a dash between two letters.
@@ -202,7 +220,8 @@ pub fn occurrences(draft: [Piece], wordings: [Wording]) -> List<Occurrence> {
         wording,
         start: readings[first].piece,
         end: readings[last].piece + 1,
-        is_whole_words: not splits_word(readings, first) and not splits_word(readings, last + 1),
+        is_whole_words: not splits_word(draft, readings, first)
+          and not splits_word(draft, readings, last + 1),
       })
     }
   }
