@@ -3,7 +3,6 @@
 ## Open questions about the spec
 - **Does a table of contents or a cross-reference place a clause?** Today it does. The spec says "earliest occurrence", and line breaks are ignored, so a phrase counts wherever it stands. A draft whose contents page is in order passes the order check whatever its body does.
 - **Does part of a word count?** For a clause, no: "Term" isn't found in "determine", nor "Limited liability" in "Unlimited liability". For a forbidden phrase, yes, since a miss costs more than a false alarm: "perpetual" is found in "perpetually", but also "as is" in "has issued".
-- **Does punctuation end a word?** Today it does. So the clause "Exclusive licence" is found in "Non-exclusive licence", and "Section 1" in "Section 1.2", and a draft without that clause can pass.
 - **Which clause broke the order?** Every clause that fails to come after all those that the template lists before it. It's told to follow whichever of them stands last in the draft. So moving the first clause to the end reports each of the others, and all of them name the first.
 - **Should several forbidden lists add up?** The spec has one list, so today a second `-f` is refused.
 - **Should look-alike characters match?** Today only curly quotes and dashes do. A forbidden phrase is missed if it has ´, ` or ʼ for an apostrophe, full-width or Cyrillic letters for Latin ones, or an apostrophe that an earlier conversion garbled.
@@ -20,6 +19,7 @@
 8. No list that I name is left out of the check. A command with a second template or forbidden list is refused, and checks nothing.
 9. A report lists each problem once, and its heading says how many there are.
 10. Hyphenating a word of a draft at a line's end, between two letters, never changes which problems are found.
+11. A clause is never placed on part of a word, of a hyphenated word or of a number such as 1.2.
 
 ## Other rules
 - Two clauses that start at the same character don't increase, so the later one in the template is out of order, and only the first is ever named as the one to follow. Two on one line are ordered by where they stand in it.
@@ -28,6 +28,8 @@
 - A phrase's case is ignored by Unicode's default rules, so ß matches ss, and the Turkish İ and ı don't match i.
 - A space beside punctuation is ignored between digits too, so "1. 2" matches "1.2".
 - Low quotes such as „ count as curly quotes, but « and » don't. The control character U+001E, which is Word's non-breaking hyphen, counts as a dash.
+- The hyphens that make one word of two are `-`, U+2010, U+2011 and U+001E. After one that ends a line, blank lines don't end the word.
+- In a script without spaces, such as Chinese or Thai, a clause's phrase may start or end at any letter. A hyphen in the middle of a line stops that, but one at a line's end doesn't, because of rule 10.
 - A soft hyphen at a line's end only counts as a hyphen if it comes directly after the letter. Word's optional hyphen, U+001F, is ignored like any control character.
 - A line ends with LF, CR LF or a lone CR. A soft line break or a page break is only whitespace in a draft, and a list with one in the middle of a line is refused.
 - A phrase can't begin with a dash, so a list with `-- PHRASE` or a divider such as `-----` is refused.

@@ -259,7 +259,7 @@ test "only a dot that touches a digit on each side makes one number of two" {
         expect is_placed(phrase, draft) == are_found
       }
 
-      expect is_placed(draft, draft)
+      expect is_placed(draft.replace("\n", " "), draft)
     }
   }
 

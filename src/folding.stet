@@ -94,6 +94,7 @@ fn ends_with_separator(text: Str) -> Bool {
 // What a dash between two letters does.
 type Dash =
   | hyphenates  // It's a hyphen at a line's end, so it may not belong to the word.
+  | joins       // It's a hyphen that touches both.
   | separates
 
 // Returns the dash between the characters that start at `left` and `right`, if both are letters.
@@ -106,10 +107,12 @@ fn dash_between(source: Str, left: Size, right: Size) -> Dash? {
   gap = source[gap_start..right]
   ends_line = gap.has('\n') or gap.has('\r')
   (touching, _) = unicode.split_prefix_where(gap, c => not c.is_space())
-  if gap.chars.any(is_dash) {
-    return if ends_line and touching.chars.any(is_hyphen) { :hyphenates } else { :separates }
+  if touching.chars.any(is_hyphen) {
+    if ends_line { return :hyphenates }
+    if touching == gap { return :joins }
   }
 
+  if gap.chars.any(is_dash) { return :separates }
   if ends_line and touching.chars.any(c => c == soft_hyphen) { :hyphenates } else { none }
 }
 
@@ -172,7 +175,8 @@ pub fn Folded.source_span(self, span: Span) -> Span {
   Span { start: @origins[span.start], end }
 }
 
-// Whether a span of `text` neither starts nor ends in the middle of a word.
+// Whether a span of `text` neither starts nor ends in the middle of a word, of a hyphenated word
+// or of a number.
 pub fn Folded.is_whole_words(self, span: Span) -> Bool {
   not @is_inside_word(span.start) and not @is_inside_word(span.end)
 }
@@ -184,10 +188,25 @@ fn Folded.is_inside_word(self, at: Size) -> Bool {
   var before = @text[..at], after = @text[at..]
   left = before.next_back() else return false
   right = after.next_char() else return false
+  if @is_dot_in_number(at - 1) or @is_dot_in_number(at) { return true }
+
   match @dash_at(at) {
+    some(:joins) => true
     some(:separates) => false
     some(:hyphenates) | none => joins_into_words(left) and joins_into_words(right)
   }
+}
+
+// Whether the byte of `text` at this offset is a dot that's directly between two digits.
+fn Folded.is_dot_in_number(self, at: Size) -> Bool {
+  if @text[at] != '.' { return false }
+  var before = @text[..at], after = @text[at + 1..]
+  left = before.next_back() else return false
+  right = after.next_char() else return false
+
+  // `text` has no whitespace beside a dot, so only the source can tell "1.2" from "1. 2".
+  written = @source[@origins[at - 1]..@origins[at + 1]]
+  unicode.is_digit(left) and unicode.is_digit(right) and not written.chars.any(c => c.is_space())
 }
 
 // Returns the dash that was left out of `text` at this offset, if there was one.

@@ -329,3 +329,19 @@ test "any other dash or dot ends a word, and a template may have comments" with 
     expect check_texts(template, "", draft) == CommandResult { stdout: "draft: PASS\n" }
   })
 }
+
+test "an odd apostrophe hides no phrase" with scenarios {
+  with_tool(() => {
+    draft = "Fees and Payment\nAt the Supplier´s option.\nAt the Supplierʼs option.\n"
+      + "At the Supplier`s option.\n"
+    expect check_texts(payment, "- Supplier's option\n", draft) == failure("""
+      draft: FAIL, 3 problems
+        forbidden: "Supplier's option"
+          line 2: "At the «Supplier´s option»."
+        forbidden: "Supplier's option"
+          line 3: "At the «Supplierʼs option»."
+        forbidden: "Supplier's option"
+          line 4: "At the «Supplier`s option»."
+      """)
+  })
+}
