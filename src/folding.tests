@@ -23,6 +23,35 @@ test "each curly quote and dash matches the plain one" {
   expect key_of("\u{2010}\u{2011}\u{2012}\u{2013}\u{2014}\u{2015}\u{2212}") == "-------"
 }
 
+// Unicode calls U+02BC a letter, so it could also make a word of its neighbors, or drop a dash.
+test "every apostrophe is read as the plain one, wherever it stands" {
+  neighbors: List<Text> = [
+    "",
+    "a",
+    "É",
+    "1",
+    "a ",
+    " a",
+    "a-",
+    "-a",
+    "a\u{ad}\n",
+    "\u{ad}\na",
+    "\u{301}",
+  ]
+  for mark in "‘’‚‛´\u{2bc}`".chars {
+    for before in neighbors {
+      for after in neighbors {
+        (odd, plain) = (fold("{before}{mark}{after}"), fold("{before}'{after}"))
+        expect odd.text == plain.text
+        for end in 0..=odd.text.size {
+          span = Span { start: 0, end }
+          expect odd.is_whole_words(span) == plain.is_whole_words(span)
+        }
+      }
+    }
+  }
+}
+
 test "an accent stays with its letter, whatever the case and whatever comes between" {
   expect key_of("re\u{200b}\u{301}silie\u{ad}\u{301}") == "résilié"
   expect key_of("ΠΡΩΤΕΙ\u{308}\u{301}ΝΗ") == key_of("πρωτε\u{390}νη")

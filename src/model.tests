@@ -27,6 +27,9 @@ pub table Piece  | written: Str     | reads: Str | joined: Str? = none {
   stop           | "."              | "."
   apostrophe     | "'"              | "'"
   curly_single   | "\u{2019}"       | "'"
+  acute          | "´"              | "'"
+  modifier       | "\u{2bc}"        | "'"
+  backtick       | "`"              | "'"
   quote          | "\""             | "\""
   curly_double   | "\u{201c}"       | "\""
   hyphen         | "-"              | "-"
