@@ -30,7 +30,7 @@ The forbidden list has only `- PHRASE` lines. A run takes one of each file, and 
 ## How phrases match
 - Case is ignored. Any run of whitespace, line breaks included, counts as one space between two words. Beside punctuation, or in a script without spaces such as Chinese, it's ignored.
 - A single dash between two letters makes no difference, even with whitespace beside it. So "non-compete", "noncompete" and "non – compete" find each other, and count as one if several are listed, and "unlimited" is found where a line ends after "unlim-". That also means that "re-sign" matches "resign". A soft hyphen that ends a line between two letters counts as a hyphen. A dash doesn't match a space, so list both "third party" and "third-party".
-- Curly quotes match straight ones, and dashes match hyphens. Invisible characters, such as control characters and other soft hyphens, are ignored. Accents count.
+- Curly quotes match straight ones, ´, ʼ and the backtick match an apostrophe, and dashes match hyphens. Invisible characters, such as control characters and other soft hyphens, are ignored. Accents count.
 - A clause's phrase has to be whole words. A hyphen that comes directly after a letter makes one word of two, if a letter comes directly after it or first after the line's end. So does a dot that's directly between two digits. So "Exclusive licence" isn't found in "Non-exclusive licence", nor "Section 1" in "Section 1.2". That also means that "V-PAYMENT" is one word, in which "Payment" isn't found. Any other dash or dot ends a word, as in "Term—This", "Term - This", "5-Term" and "Section 1. 2 copies".
 - A forbidden phrase is also found in part of a word.
 - A clause is placed at the first occurrence of any of its phrases, even in a table of contents or a cross-reference. So choose phrases that only the clause itself would use.

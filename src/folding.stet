@@ -18,10 +18,10 @@ pub type Folded {
 const word_hyphen = '\u{1e}'  // Word's non-breaking hyphen, which is a control character
 const soft_hyphen = '\u{ad}'
 
-// A word processor puts these in place of the marks that were typed.
+// A word processor, or whoever types, puts these in place of the plain marks.
 fn plain_punctuation(c: Char) -> Char {
   match c {
-    '\u{2018}'..='\u{201b}' => '\''
+    '\u{2018}'..='\u{201b}' | '´' | '`' | '\u{2bc}' => '\''
     '\u{201c}'..='\u{201f}' => '"'
     else => if is_dash(c) { '-' } else { c }
   }
@@ -47,7 +47,7 @@ pub fn fold(original: Str) -> Folded {
   var text = "", origins = List<Size>(), at = 0
   while at < source.size {
     byte = source[at]
-    is_lone_ascii = byte is ' '..='~' and source.get(at + 1) is some(' '..='~')
+    is_lone_ascii = byte is ' '..='~' and byte != '`' and source.get(at + 1) is some(' '..='~')
     (c, end) = if is_lone_ascii { (Char(byte), at + 1) } else { letter_at(source, at) }
     if c.is_space() {
       if not ends_with_separator(text) { text.push(' ') }
@@ -116,8 +116,11 @@ fn dash_between(source: Str, left: Size, right: Size) -> Dash? {
   if ends_line and touching.chars.any(c => c == soft_hyphen) { :hyphenates } else { none }
 }
 
+// Unicode files one of the apostrophes under the letters.
+fn is_letter(c: Char) -> Bool { unicode.is_letter(c) and c != '\u{2bc}' }
+
 // False of a digit or a sign, and of what's only the later part of a letter.
-fn begins_letter(c: Char) -> Bool { unicode.is_letter(c) and not can_attach(c) }
+fn begins_letter(c: Char) -> Bool { is_letter(c) and not can_attach(c) }
 
 // Returns a letter's first character, and where the letter ends. Here a letter is any character,
 // together with its accents and anything invisible that comes before one of them.
@@ -155,10 +158,16 @@ fn may_fold_to_several(c: Char) -> Bool {
 fn fold_letter(letter: Str) -> Text {
   var visible = ""
   for c in letter.chars {
-    if not is_invisible(c) { visible.push_char(plain_punctuation(c)) }
+    if not is_invisible(c) { visible.push_char(c) }
   }
 
-  unicode.nfc(unicode.fold_full(unicode.nfd(visible)))
+  // Punctuation is made plain last, since ŉ folds to an apostrophe and an n.
+  var folded = ""
+  for c in unicode.nfc(unicode.fold_full(unicode.nfd(visible))).chars {
+    folded.push_char(plain_punctuation(c))
+  }
+
+  folded
 }
 
 // Returns the bytes to search a folded draft for. They are empty if the phrase shows nothing.
@@ -217,6 +226,7 @@ fn Folded.dash_at(self, at: Size) -> Dash? {
 
 // In a script that's written without spaces, a word may begin at any letter.
 fn joins_into_words(c: Char) -> Bool {
-  (unicode.is_letter(c) or unicode.is_digit(c) or is_mark(c))
+  (is_letter(c) or unicode.is_digit(c) or is_mark(c))
+    and c != 'ŉ'  // It begins with an apostrophe.
     and unicode.script(c) is not :han | :hiragana | :katakana | :thai | :lao | :khmer | :myanmar
 }
