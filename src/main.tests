@@ -345,3 +345,31 @@ test "an odd apostrophe hides no phrase" with scenarios {
       """)
   })
 }
+
+test "a slip that would turn a check off is refused, with how to put it right" with scenarios {
+  with_tool(() => {
+    expect check_texts(
+      payment,
+      "- unlimited liability\n- “in perpetuity”\n",
+      "Fees and Payment\nThe licence runs in perpetuity.\n",
+    )
+      == refusal(
+        "forbidden: line 2: a phrase can't both begin and end with a quotation mark, so remove them"
+      )
+    expect check_texts(
+      payment,
+      "# Never accepted\n- unlimited liability\n- sole discretion  # per policy\n",
+      "Fees and Payment\nAt its sole discretion.\n",
+    )
+      == refusal(
+        "forbidden: line 3: move the comment to a line of its own, or if the # is part of the phrase, remove the space before it"
+      )
+    expect check_texts(payment, "- non-\n", "Fees and Payment\nA non-compete applies.\n")
+      == refusal(
+        "forbidden: line 1: a phrase can't end with a dash, so remove it or add the rest of the phrase"
+      )
+    expect check_texts("{payment}\n# Insurance\n- Insurance\n", "", "Insurance\n") == refusal(
+      "template: line 4: if this is a clause's name, remove the #, and if it's a comment, move it above the clause's phrases"
+    )
+  })
+}
