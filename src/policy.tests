@@ -126,7 +126,34 @@ table Mark | text: Str {
   name     | ""
 }
 
-type Slip = run_together(Mark, SoftBreak, Mark) | second_dash(Margin) | divider(Margin, u8)
+table Quote    | text: Str {
+  single       | "'"
+  double       | "\""
+  left_single  | "‘"
+  right_single | "’"
+  left_double  | "“"
+  right_double | "”"
+  low          | "„"
+  backtick     | "`"
+}
+
+table Dash | text: Str {
+  hyphen   | "-"
+  en       | "–"
+  em       | "—"
+  word     | "\u{1e}"
+  hidden   | "-\u{200b}"
+}
+
+type Space = Margin where it is not :bare
+
+type Slip =
+  | run_together(Mark, SoftBreak, Mark)
+  | second_dash(Margin)
+  | divider(Margin, u8)
+  | quoted(Quote, Margin, Quote)
+  | commented(Space, Filler)
+  | last_dash(Margin, Dash)
 
 fn Slip.line(self, listed: Listed) -> Text {
   Listed { wording, layout } = listed
@@ -136,6 +163,10 @@ fn Slip.line(self, listed: Listed) -> Text {
       layout.line(first.text, "{words}{between.text}{second.text} {words}")
     :second_dash(gap) => layout.line("-", "-{gap.text}{words}")
     :divider(gap, length) => layout.line("-", "-{gap.text}".repeat(Int(length) + 1))
+    :quoted(open, gap, close) =>
+      layout.line("-", "{open.text}{gap.text}{words}{gap.text}{close.text}")
+    :commented(gap, filler) => layout.line("-", "{words}{gap.text}{filler.text}#{words}")
+    :last_dash(gap, dash) => layout.line("-", "{words}{gap.text}{dash.text}")
   }
 }
 
@@ -162,4 +193,50 @@ test "a soft break at either end of a line is only a margin" {
     phrases = parse_forbidden("{each.text}- a{each.text}\n{each.text}\n- b")
     expect phrases.map(phrase => phrase.key) == ["a", "b"]
   }
+}
+
+test "a phrase may have a quotation mark at one end, or a # that follows no whitespace" {
+  for wording in ["\"Fees\" means", "the “Fees”", "the Parties'", "Order#1", "#9 Law", "a - b"] {
+    expect parse_forbidden("- {wording}").map(phrase => phrase.wording) == [wording]
+  }
+}
+
+table Comment  | text: Str    | is_phrase: Bool = false {
+  name         | "# Insurance"
+  heading      | "## Insurance"
+  tight        | "#Insurance"
+  bare         | "#"
+  lone_dash    | "# -"
+  divider      | "# -----"
+  ruled_name   | "# -- Insurance --"
+  phrase       | "# - Part 1" | true
+  tight_phrase | "#-Part 1"   | true
+}
+
+type Gap = List<(Layout, Comment)> where it.size <= 2
+
+fn comments(gap: Gap) -> Text {
+  gap.map(((layout, comment)) => layout.line("", comment.text)).join("")
+}
+
+test "a comment may stand anywhere but between two phrases of a clause, unless it's a phrase" (
+  top: Gap,
+  below_name: Gap,
+  between_phrases: Gap,
+  between_clauses: Gap,
+  bottom: Gap,
+) {
+  var start = "{comments(top)}A\n{comments(below_name)}- a\n", refused: Int? = none
+  for (layout, comment) in between_phrases {
+    start.add(layout.line("", comment.text))
+    if refused is none and not comment.is_phrase { refused = lines.split(start).size }
+  }
+
+  text = "{start}- b\n{comments(between_clauses)}B\n- c\n{comments(bottom)}"
+  expect refused_line(() => parse_template(text).size) == refused
+  if refused is none {
+    expect parse_template(text) == parse_template("A\n- a\n- b\nB\n- c")
+  }
+
+  expect parse_forbidden("- a\n{comments(between_phrases)}- b") == parse_forbidden("- a\n- b")
 }
