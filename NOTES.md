@@ -32,6 +32,7 @@
 - In a script without spaces, such as Chinese or Thai, a clause's phrase may start or end at any letter. A hyphen in the middle of a line stops that, but one at a line's end doesn't, because of rule 10.
 - A soft hyphen at a line's end only counts as a hyphen if it comes directly after the letter. Word's optional hyphen, U+001F, is ignored like any control character.
 - A line ends with LF, CR LF or a lone CR. A soft line break or a page break is only whitespace in a draft, and a list with one in the middle of a line is refused.
-- A phrase can't begin with a dash, so a list with `-- PHRASE` or a divider such as `-----` is refused.
+- A phrase can't begin with a dash, so a list with `-- PHRASE` or a divider such as `-----` is refused. Nor is `# -----` a phrase that's commented out.
+- A phrase may begin with `#`, as in `- #9 Law`. Whatever matches an apostrophe counts as a quotation mark at a phrase's ends, so a phrase between backticks is refused too.
 - A draft's problems are listed by kind: missing clauses and then order violations, both in the template's order, and then forbidden phrases in the draft's order. A phrase that runs over several lines has the number of its first.
 - A file with a NUL in it isn't plain text, and is refused like one that isn't UTF-8. So is one that begins as RTF, PDF, PostScript, XML, HTML or a web archive does, whatever its name.

@@ -25,7 +25,11 @@ The template has each clause's name, in order, and below it a line for each head
     - Fees and Payment
     - The Client shall pay
 
-The forbidden list has only `- PHRASE` lines. A run takes one of each file, and refuses a second `--template` or `--forbidden`. Both files may have blank lines, and comment lines that begin with `#`. All that follows a dash is the phrase, so don't add quotes or a comment to it.
+The forbidden list has only `- PHRASE` lines. A run takes one of each file, and refuses a second `--template` or `--forbidden`. Both files may have blank lines, and comment lines that begin with `#`.
+
+All that follows a dash is the phrase. A slip that would turn a check off is refused, with exit code 2, the file and the line:
+- In either list, a phrase can't both begin and end with a quotation mark, have a `#` after whitespace, or end with a dash. `- "Fees" means` is fine, and so is `- Order#1`, which also finds "Order #1".
+- In a template, a comment can't stand between two phrases of one clause, since it may be meant as a clause's name. A phrase that's commented out, as `# - PHRASE`, is fine there.
 
 ## How phrases match
 - Case is ignored. Any run of whitespace, line breaks included, counts as one space between two words. Beside punctuation, or in a script without spaces such as Chinese, it's ignored.

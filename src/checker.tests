@@ -135,6 +135,10 @@ test "a phrase is found however it's wrapped or spaced" (first: Unit, rest: List
   units: List<Unit> = [Unit.word, first] + rest
   phrase = spaced_at_random(units, [" "])
   draft = spaced_at_random(units, [" ", "\n", "\r\n    ", "\u{a0}", "\n\u{c}", " \u{200b}\n"])
+  if units.last() is some(:hyphen | :dash) {
+    expect policy.parse_forbidden("- {phrase}") fails policy.Invalid { mistake: :last_dash, .. }
+    return
+  }
 
   findings = check_draft("A\n- {phrase}", "- {phrase}", draft)
   whole = Span { start: 0, end: draft.size }

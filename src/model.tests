@@ -53,7 +53,7 @@ pub table Wording | written: Str | reads: Str {
   e_stop          | "e\u{301}."  | "é."
   stop_b          | ".b"         | ".b"
   possessive      | "b\u{2019}s" | "b's"
-  quoted          | "\"a\""      | "\"a\""
+  quoted          | "\"a\" b"    | "\"a\"b"
   hyphenated      | "a-1"        | "a-1"
   compound        | "b - a"      | "ba"
   two_dashes      | "b--a"       | "b--a"

@@ -17,6 +17,10 @@ pub data Policy { clauses: List<Clause>, forbidden: List<Phrase> }
 pub table Mistake       | message: LogLine {
   empty_phrase          | "there is no phrase after the dash"
   second_dash           | "a phrase can't begin with a dash, and a divider has to begin with #"
+  last_dash             | "a phrase can't end with a dash, so remove it or add the rest of the phrase"
+  quoted_phrase         | "a phrase can't both begin and end with a quotation mark, so remove them"
+  comment_after_phrase  | "move the comment to a line of its own, or if the # is part of the phrase, remove the space before it"
+  comment_among_phrases | "if this is a clause's name, remove the #, and if it's a comment, move it above the clause's phrases"
   soft_break            | "there is a soft line break or a page break in this line, so retype it"
   phrase_before_clause  | "a phrase comes before any clause's name"
   clause_without_phrase | "this clause needs a line of the form \"- PHRASE\" below it"
@@ -29,27 +33,61 @@ pub table Mistake       | message: LogLine {
 pub data Invalid { line: Int?, mistake: Mistake }
 
 type Content = name(Text) | phrase(Phrase)
-type Entry { line: Int, content: Content }
+
+type Entry {
+  line: Int,
+  content: Content,
+  // The first comment since the entry before this one, leaving aside phrases that are commented
+  // out.
+  comment_line: Int?,
+}
 
 // An editor may show these as a new line, so what follows one may be meant as another entry.
 fn is_soft_break(c: Char) -> Bool { c is '\u{b}' | '\u{c}' | '\u{85}' | '\u{2028}' | '\u{2029}' }
 
+const quotation_marks = ascii_set("'\"")  // as they are in a key
+
+// Returns the slip that would keep a phrase from being found where the firm means it to be.
+fn slip_in(wording: Str, key: Str) -> Mistake? {
+  if key.is_empty() { return :empty_phrase }
+  if key.starts_with("-") { return :second_dash }
+
+  // The key has no whitespace beside a #, so this goes by the words that show.
+  words = unicode.words(wording).map(folding.key_of).filter(word => not word.is_empty())
+  if words[1..].any(word => word.starts_with("#")) { return :comment_after_phrase }
+  if key.ends_with("-") { return :last_dash }
+  if quotation_marks.has(key[0]) and quotation_marks.has(key[key.size - 1]) {
+    return :quoted_phrase
+  }
+
+  none
+}
+
+// Whether what follows a # has the form "- PHRASE". A divider doesn't.
+fn is_commented_phrase(comment: Str) -> Bool {
+  wording = unicode.trim(comment).strip_prefix("-") else return false
+  key = folding.key_of(wording)
+  not key.is_empty() and not key.starts_with("-")
+}
+
 // Returns the lines that are neither blank nor comments.
 fn read_entries(text: Str) -> List<Entry> {
-  var entries = List<Entry>()
+  var entries = List<Entry>(), comment_line: Int? = none
   for index, untrimmed in lines.split(text) {
     line = index + 1
     trimmed = unicode.trim(untrimmed)
     if trimmed.chars.any(is_soft_break) { fail Invalid { line, mistake: :soft_break } }
-    if trimmed.starts_with("#") or folding.key_of(trimmed).is_empty() { continue }
+    if folding.key_of(trimmed).is_empty() { continue }
 
-    if trimmed.strip_prefix("-") is some(wording) {
+    if trimmed.strip_prefix("#") is some(comment) {
+      if comment_line is none and not is_commented_phrase(comment) { comment_line = line }
+    } else if trimmed.strip_prefix("-") is some(wording) {
       key = folding.key_of(wording)
-      if key.is_empty() { fail Invalid { line, mistake: :empty_phrase } }
-      if key.starts_with("-") { fail Invalid { line, mistake: :second_dash } }
-      entries.push(Entry { line, content: :phrase(Phrase { wording: unicode.trim(wording), key }) })
+      if slip_in(wording, key) is some(mistake) { fail Invalid { line, mistake } }
+      phrase = Phrase { wording: unicode.trim(wording), key }
+      entries.push(Entry { line, content: :phrase(phrase), comment_line: comment_line.take() })
     } else {
-      entries.push(Entry { line, content: :name(trimmed) })
+      entries.push(Entry { line, content: :name(trimmed), comment_line: comment_line.take() })
     }
   }
 
@@ -78,6 +116,12 @@ pub fn parse_template(text: Str) -> List<Clause> {
       }
       :phrase(phrase) => {
         edit clause = clauses.last() else fail Invalid { line, mistake: :phrase_before_clause }
+
+        // The comment may be meant as the next clause's name.
+        if entry.comment_line is not none and not clause.phrases.is_empty() {
+          fail Invalid { line: entry.comment_line, mistake: :comment_among_phrases }
+        }
+
         clause.phrases.push(phrase)
       }
     }

@@ -44,7 +44,7 @@ LC_ALL=C awk 'BEGIN {
   for (n = 0; n < 50000; n++) {
     printf "- x"
     for (i = 0; i < 100; i++) printf "%c%c%c", 33 + int(rand() * 94), 195 + int(rand() * 29), 128 + int(rand() * 64)
-    print ""
+    print "x"
   }
 }' > endless
 code=0
