@@ -13,6 +13,10 @@ pub type Folded {
   pub readonly text: Text,
   // For each byte of `text`, where the letter that it came from starts in `source`.
   origins: List<Size>,
+  // What `text` doesn't show of where words end: each dash that was left out, by the offset of the
+  // letter after it, and the offset of each dot that's directly between two digits.
+  dashes: Map<Size, Dash>,
+  number_dots: Set<Size>,
 }
 
 const word_hyphen = '\u{1e}'  // Word's non-breaking hyphen, which is a control character
@@ -45,6 +49,7 @@ fn is_invisible(c: Char) -> Bool {
 pub fn fold(original: Str) -> Folded {
   source = unicode.nfc(original)
   var text = "", origins = List<Size>(), at = 0
+  var dashes = Map<Size, Dash>(), number_dots = Set<Size>()
   while at < source.size {
     byte = source[at]
     is_lone_ascii = byte is ' '..='~' and byte != '`' and source.get(at + 1) is some(' '..='~')
@@ -52,8 +57,20 @@ pub fn fold(original: Str) -> Folded {
     if c.is_space() {
       if not ends_with_separator(text) { text.push(' ') }
     } else if is_lone_ascii or not is_invisible(c) {
-      if text.bytes.last() is some(' ' | '-') and is_last_left_out(source, text, origins, c, at) {
-        _ = text.pop()
+      // What a space, a dash or a dot means is only known once the next character is.
+      if text.bytes.last() is some(' ' | '-' | '.') {
+        last = text.size - 1
+        if text[last] == '.' {
+          if unicode.is_digit(c) and dot_touches_digit(source, origins, at) {
+            _ = number_dots.add(last)
+          }
+        } else if text[last] == ' ' and not joins_into_words(c) {
+          _ = text.pop()
+        } else if dash_to_leave_out(source, text, origins, at) is some(dash) {
+          _ = text.pop()
+          dashes[last] = dash
+        }
+
         origins.truncate(text.size)
       }
 
@@ -71,19 +88,7 @@ pub fn fold(original: Str) -> Folded {
     at = end
   }
 
-  Folded { source, text, origins }
-}
-
-// Whether the space or the dash that ends `text` is left out, now that `c` follows it at `at`.
-fn is_last_left_out(source: Str, text: Str, origins: [Size], c: Char, at: Size) -> Bool {
-  is_space = text.ends_with(" ")
-  if is_space and not joins_into_words(c) { return true }
-  if text.size < 2 { return false }
-
-  // This only saves time. A soft hyphen would lie between the letter and the space.
-  left = origins[text.size - 2]
-  if is_space and origins[text.size - 1] - left <= soft_hyphen.utf8_size() { return false }
-  dash_between(source, left, at) is not none
+  Folded { source, text, origins, dashes, number_dots }
 }
 
 fn ends_with_separator(text: Str) -> Bool {
@@ -97,14 +102,20 @@ type Dash =
   | joins       // It's a hyphen that touches both.
   | separates
 
-// Returns the dash between the characters that start at `left` and `right`, if both are letters.
-// All that may lie between them is one dash, whitespace and invisible characters.
-fn dash_between(source: Str, left: Size, right: Size) -> Dash? {
+// Returns the dash between the character at `at` and the one before the space or the dash that ends
+// `text`, if both are letters. All that can lie between them is one dash, whitespace and invisible
+// characters.
+fn dash_to_leave_out(source: Str, text: Str, origins: [Size], at: Size) -> Dash? {
+  [.., left, last] = origins else return none
+
+  // This only saves time. A soft hyphen would lie between the letter and the space.
+  if text.ends_with(" ") and last - left <= soft_hyphen.utf8_size() { return none }
+
   (before, gap_start) = letter_at(source, left)
-  (after, _) = letter_at(source, right)
+  (after, _) = letter_at(source, at)
   if not begins_letter(before) or not begins_letter(after) { return none }
 
-  gap = source[gap_start..right]
+  gap = source[gap_start..at]
   ends_line = gap.has('\n') or gap.has('\r')
   (touching, _) = unicode.split_prefix_where(gap, c => not c.is_space())
   if touching.chars.any(is_hyphen) {
@@ -114,6 +125,13 @@ fn dash_between(source: Str, left: Size, right: Size) -> Dash? {
 
   if gap.chars.any(is_dash) { return :separates }
   if ends_line and touching.chars.any(c => c == soft_hyphen) { :hyphenates } else { none }
+}
+
+// Whether the dot that was folded last follows a digit, with no whitespace from there to `at`.
+fn dot_touches_digit(source: Str, origins: [Size], at: Size) -> Bool {
+  [.., left, _] = origins else return false
+  (before, _) = letter_at(source, left)
+  unicode.is_digit(before) and not source[left..at].chars.any(c => c.is_space())
 }
 
 // Unicode files one of the apostrophes under the letters.
@@ -197,35 +215,19 @@ fn Folded.is_inside_word(self, at: Size) -> Bool {
   var before = @text[..at], after = @text[at..]
   left = before.next_back() else return false
   right = after.next_char() else return false
-  if @is_dot_in_number(at - 1) or @is_dot_in_number(at) { return true }
+  if @number_dots.has(at - 1) or @number_dots.has(at) { return true }
 
-  match @dash_at(at) {
+  match @dashes.get(at) {
     some(:joins) => true
     some(:separates) => false
     some(:hyphenates) | none => joins_into_words(left) and joins_into_words(right)
   }
 }
 
-// Whether the byte of `text` at this offset is a dot that's directly between two digits.
-fn Folded.is_dot_in_number(self, at: Size) -> Bool {
-  if @text[at] != '.' { return false }
-  var before = @text[..at], after = @text[at + 1..]
-  left = before.next_back() else return false
-  right = after.next_char() else return false
-
-  // `text` has no whitespace beside a dot, so only the source can tell "1.2" from "1. 2".
-  written = @source[@origins[at - 1]..@origins[at + 1]]
-  unicode.is_digit(left) and unicode.is_digit(right) and not written.chars.any(c => c.is_space())
-}
-
-// Returns the dash that was left out of `text` at this offset, if there was one.
-fn Folded.dash_at(self, at: Size) -> Dash? {
-  (left, right) = (@origins[at - 1], @origins[at])
-  if left == right { none } else { dash_between(@source, left, right) }
-}
-
 // In a script that's written without spaces, a word may begin at any letter.
 fn joins_into_words(c: Char) -> Bool {
+  if c is 'a'..='z' { return true }  // This only saves time.
+
   (is_letter(c) or unicode.is_digit(c) or is_mark(c))
     and c != 'ŉ'  // It begins with an apostrophe.
     and unicode.script(c) is not :han | :hiragana | :katakana | :thai | :lao | :khmer | :myanmar
