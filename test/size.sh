@@ -38,6 +38,18 @@ code=0
 [ "$code" = 1 ]
 grep -q '^  forbidden: "banned wording 7."$' out
 
+# A million words that are split at a line's end, and then a phrase that's split by as many blank lines.
+awk 'BEGIN {
+  for (n = 0; n < 500000; n++) printf "un-\nlim\302\255\nited "
+  printf "ban-"
+  for (n = 0; n < 1000000; n++) print ""
+  print "ned wording 7."
+}' > split
+code=0
+"$PROGRAM" -t template -f forbidden split > out || code=$?
+[ "$code" = 1 ]
+[ "$(tail -n 1 out)" = '    line 1000001: "ited «ban- ned wording 7.»"' ]
+
 # A list that's too large to search for is refused, and no draft passes.
 LC_ALL=C awk 'BEGIN {
   srand(1)
