@@ -1,12 +1,7 @@
 # Notes
 
 ## Open questions about the spec
-- **Does a table of contents or a cross-reference place a clause?** Today it does. The spec says "earliest occurrence", and line breaks are ignored, so a phrase counts wherever it stands. A draft whose contents page is in order passes the order check whatever its body does.
-- **Does part of a word count?** For a clause, no: "Term" isn't found in "determine", nor "Limited liability" in "Unlimited liability". For a forbidden phrase, yes, since a miss costs more than a false alarm: "perpetual" is found in "perpetually", but also "as is" in "has issued".
-- **Which clause broke the order?** Every clause that fails to come after all those that the template lists before it. It's told to follow whichever of them stands last in the draft. So moving the first clause to the end reports each of the others, and all of them name the first.
-- **Should several forbidden lists add up?** The spec has one list, so today a second `-f` is refused.
-- **Should look-alike characters match?** Today only curly quotes and dashes do. A forbidden phrase is missed if it has ´, ` or ʼ for an apostrophe, full-width or Cyrillic letters for Latin ones, or an apostrophe that an earlier conversion garbled.
-- **Should the lists be stricter?** Three slips are accepted today, and each can let a bad draft pass. Quotes or a `# comment` on a phrase's line become part of the phrase. If a clause's name begins with `#`, its phrases join the clause above. And an empty forbidden list gives no warning.
+None.
 
 ## Rules that must always hold
 1. A draft passes exactly when it has every required clause, in the template's order, and no forbidden phrase.
