@@ -13,11 +13,12 @@ pub type Folded {
   pub readonly text: Text,
   // For each byte of `text`, where the letter that it came from starts in `source`.
   origins: List<Size>,
-  // What `text` doesn't show of where words end: each dash that was left out, by the offset of the
-  // letter after it, and the offset of each dot that's directly between two digits.
-  dashes: Map<Size, Dash>,
-  number_dots: Set<Size>,
+  // Where `text` alone doesn't show whether a word goes on, in increasing order.
+  seams: List<Seam>,
 }
+
+// An offset in a folded text where a dash was left out, or beside the dot in a number.
+data Seam { at: Size, is_inside_word: Bool }
 
 const word_hyphen = '\u{1e}'  // Word's non-breaking hyphen, which is a control character
 const soft_hyphen = '\u{ad}'
@@ -48,8 +49,7 @@ fn is_invisible(c: Char) -> Bool {
 
 pub fn fold(original: Str) -> Folded {
   source = unicode.nfc(original)
-  var text = "", origins = List<Size>(), at = 0
-  var dashes = Map<Size, Dash>(), number_dots = Set<Size>()
+  var text = "", origins = List<Size>(), seams = List<Seam>(), at = 0
   while at < source.size {
     byte = source[at]
     is_lone_ascii = byte is ' '..='~' and byte != '`' and source.get(at + 1) is some(' '..='~')
@@ -62,13 +62,15 @@ pub fn fold(original: Str) -> Folded {
         last = text.size - 1
         if text[last] == '.' {
           if unicode.is_digit(c) and dot_touches_digit(source, origins, at) {
-            _ = number_dots.add(last)
+            for side in [last, last + 1] { seams.push(Seam { at: side, is_inside_word: true }) }
           }
         } else if text[last] == ' ' and not joins_into_words(c) {
           _ = text.pop()
         } else if dash_to_leave_out(source, text, origins, at) is some(dash) {
           _ = text.pop()
-          dashes[last] = dash
+          if dash is not :hyphenates {
+            seams.push(Seam { at: last, is_inside_word: dash is :joins })
+          }
         }
 
         origins.truncate(text.size)
@@ -88,7 +90,7 @@ pub fn fold(original: Str) -> Folded {
     at = end
   }
 
-  Folded { source, text, origins, dashes, number_dots }
+  Folded { source, text, origins, seams }
 }
 
 fn ends_with_separator(text: Str) -> Bool {
@@ -98,7 +100,7 @@ fn ends_with_separator(text: Str) -> Bool {
 
 // What a dash between two letters does.
 type Dash =
-  | hyphenates  // It's a hyphen at a line's end, so it may not belong to the word.
+  | hyphenates  // It's a hyphen at a line's end, so the word is read as if it weren't there.
   | joins       // It's a hyphen that touches both.
   | separates
 
@@ -215,13 +217,11 @@ fn Folded.is_inside_word(self, at: Size) -> Bool {
   var before = @text[..at], after = @text[at..]
   left = before.next_back() else return false
   right = after.next_char() else return false
-  if @number_dots.has(at - 1) or @number_dots.has(at) { return true }
-
-  match @dashes.get(at) {
-    some(:joins) => true
-    some(:separates) => false
-    some(:hyphenates) | none => joins_into_words(left) and joins_into_words(right)
+  if @seams.get(@seams.partition_point(seam => seam.at < at)) is some(next) and next.at == at {
+    return next.is_inside_word
   }
+
+  joins_into_words(left) and joins_into_words(right)
 }
 
 // In a script that's written without spaces, a word may begin at any letter.
