@@ -4,21 +4,26 @@
 None.
 
 ## Rules that must always hold
-1. A draft passes exactly when it has every required clause, in the template's order, and no forbidden phrase.
-2. A clause is placed where any of its phrases first occurs. A later mention never changes that.
+1. A draft passes exactly when it has every required clause, in the template's order, no forbidden phrase, and the start of its body if the template marks one.
+2. A clause is placed at the first occurrence of its phrases that counts. A later one never changes that. A mention that doesn't count never places a clause, puts one out of order, or hides a later one that counts.
 3. An order violation names a clause that really is out of place, and an earlier clause of the template that it failed to follow.
 4. A missing clause is reported as missing, never as out of order, and it hides no violation among the others.
-5. Every occurrence of a forbidden phrase is reported once, whatever it overlaps, and whatever its case or spacing.
-6. A line number and a quotation lead me to the words in my own draft.
+5. Every occurrence of a forbidden phrase is reported once, whatever it overlaps, whatever its case or spacing, and before the body too.
+6. A line number and a quotation lead me to the words in my own draft. Lines are counted from its top, wherever the body starts.
 7. A draft that couldn't be checked never looks like a pass, and doesn't stop the others from being checked.
 8. No list that I name is left out of the check. A command with a second template or forbidden list is refused, and checks nothing.
 9. A report lists each problem once, and its heading says how many there are.
 10. Hyphenating a word of a draft at a line's end, between two letters, never changes which problems are found.
 11. A clause is never placed on part of a word, of a hyphenated word or of a number such as 1.2.
+12. A heading never places a clause in running text or on a line that ends in a page number, and no phrase places one before the body.
 
 ## Other rules
 - Two clauses that start at the same character don't increase, so the later one in the template is out of order, and only the first is ever named as the one to follow. Two on one line are ordered by where they stand in it.
 - If two of a clause's phrases start at its placement, the shorter one is quoted.
+- A label's number may have any script's digits and any number of parts, with whitespace beside its dots, so "4. 3 Term" has one. Its closing bracket is a round one. A run of I, V and X is letters, so "IV Term" has no label.
+- A label's word needs whitespace before a letter, so "Party" isn't "Part Y", but not before a number or a bracket, as in "Section4".
+- A dash or a bullet before a heading or its label keeps it from counting, and so does a dash after a heading that has no label. "…" after a heading isn't a dot.
+- If a heading wraps, only its last line is looked at for a page number. A heading's own last digits can be one, so "= Schedule 1" doesn't count where a tab comes before the 1.
 - A forbidden phrase that's listed twice is reported once for each occurrence. The forbidden list may be empty, but a template may not, and no two of its clauses may have the same name. A dash is enough to tell two names apart.
 - A phrase's case is ignored by Unicode's default rules, so ß matches ss, and the Turkish İ and ı don't match i.
 - A space beside punctuation is ignored between digits too, so "1. 2" matches "1.2".
@@ -27,7 +32,8 @@ None.
 - In a script without spaces, such as Chinese or Thai, a clause's phrase may start or end at any letter. A hyphen in the middle of a line stops that, but one at a line's end doesn't, because of rule 10.
 - A soft hyphen at a line's end only counts as a hyphen if it comes directly after the letter. Word's optional hyphen, U+001F, is ignored like any control character.
 - A line ends with LF, CR LF or a lone CR. A soft line break or a page break is only whitespace in a draft, and a list with one in the middle of a line is refused.
-- A phrase can't begin with a dash, so a list with `-- PHRASE` or a divider such as `-----` is refused. Nor is `# -----` a phrase that's commented out.
+- A phrase can't begin with a dash, so a list with `-- PHRASE` or a divider such as `-----` is refused. Nor is `# -----` or `# =====` a phrase that's commented out. After a dash, a phrase may begin with `=` or `>`.
+- Any comment may stand between two `>` lines, since they belong to no clause. A clause's name can't begin with `=` or `>` even behind an invisible character.
 - A phrase may begin with `#`, as in `- #9 Law`. Whatever matches an apostrophe counts as a quotation mark at a phrase's ends, so a phrase between backticks is refused too.
-- A draft's problems are listed by kind: missing clauses and then order violations, both in the template's order, and then forbidden phrases in the draft's order. A phrase that runs over several lines has the number of its first.
+- A draft's problems are listed by kind: a missing start of the body, missing clauses and then order violations, both in the template's order, and then forbidden phrases in the draft's order. A phrase that runs over several lines has the number of its first.
 - A file with a NUL in it isn't plain text, and is refused like one that isn't UTF-8. So is one that begins as RTF, PDF, PostScript, XML, HTML or a web archive does, whatever its name.
