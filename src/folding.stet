@@ -18,10 +18,11 @@ pub type Folded {
 }
 
 // An offset in a folded text where a dash was left out, or beside the dot in a number.
-data Seam { at: Size, is_inside_word: Bool }
+data Seam { at: Size, is_dash: Bool, is_inside_word: Bool }
 
 const word_hyphen = '\u{1e}'  // Word's non-breaking hyphen, which is a control character
 const soft_hyphen = '\u{ad}'
+const line_ends = ascii_set("\r\n")
 
 // A word processor, or whoever types, puts these in place of the plain marks.
 fn plain_punctuation(c: Char) -> Char {
@@ -62,14 +63,16 @@ pub fn fold(original: Str) -> Folded {
         last = text.size - 1
         if text[last] == '.' {
           if unicode.is_digit(c) and dot_touches_digit(source, origins, at) {
-            for side in [last, last + 1] { seams.push(Seam { at: side, is_inside_word: true }) }
+            for side in [last, last + 1] {
+              seams.push(Seam { at: side, is_dash: false, is_inside_word: true })
+            }
           }
         } else if text[last] == ' ' and not joins_into_words(c) {
           _ = text.pop()
         } else if dash_to_leave_out(source, text, origins, at) is some(dash) {
           _ = text.pop()
           if dash is not :hyphenates {
-            seams.push(Seam { at: last, is_inside_word: dash is :joins })
+            seams.push(Seam { at: last, is_dash: true, is_inside_word: dash is :joins })
           }
         }
 
@@ -113,6 +116,11 @@ fn dash_to_leave_out(source: Str, text: Str, origins: [Size], at: Size) -> Dash?
   // This only saves time. A soft hyphen would lie between the letter and the space.
   if text.ends_with(" ") and last - left <= soft_hyphen.utf8_size() { return none }
 
+  dash_between(source, left, at)
+}
+
+// Returns the dash between the characters at `left` and `at`, if both are letters.
+fn dash_between(source: Str, left: Size, at: Size) -> Dash? {
   (before, gap_start) = letter_at(source, left)
   (after, _) = letter_at(source, at)
   if not begins_letter(before) or not begins_letter(after) { return none }
@@ -231,4 +239,55 @@ fn joins_into_words(c: Char) -> Bool {
   (is_letter(c) or unicode.is_digit(c) or is_mark(c))
     and c != 'ŉ'  // It begins with an apostrophe.
     and unicode.script(c) is not :han | :hiragana | :katakana | :thai | :lao | :khmer | :myanmar
+}
+
+// Returns the first offset of `text` in `from..to` where a dash was left out. A hyphen that only
+// splits a word at a line's end isn't one.
+pub fn Folded.first_dash(self, from: Size, to: Size) -> Size? {
+  for seam in @seams[@seams.partition_point(seam => seam.at < from)..] {
+    if seam.at >= to { break }
+    if seam.is_dash { return seam.at }
+  }
+
+  none
+}
+
+// A line of the source. If it ends in a hyphenated word, it goes on with the rest of that word.
+pub data Line {
+  source: Str,
+  span: Span,  // in the folded text, with no space at either end
+  // Whether the line begins, or ends, with a dash that was left out of the folded text.
+  has_dash_before: Bool,
+  has_dash_after: Bool,
+}
+
+// Visits each line that has a part in `text`, in order.
+pub fn Folded.each_line(self, visit: fn(Line)) {
+  var from = 0, to = 0    // in the source
+  var start = 0, end = 0  // in the text
+  while to < @source.size {
+    to += @source[to..].find_in(line_ends) else (@source.size - to)
+    while end < @origins.size and @origins[end] < to { end += 1 }
+    if start < end < @origins.size
+        and dash_between(@source, @origins[end - 1], @origins[end]) is some(:hyphenates) {
+      to = @origins[end]
+      continue
+    }
+
+    if start < end and @text[start] == ' ' { start += 1 }
+    if start < end {
+      span = Span { start, end: if @text[end - 1] == ' ' { end - 1 } else { end } }
+      shown = @source_span(span)
+      visit(Line {
+        source: @source[from..to],
+        span,
+        has_dash_before: @source[from..shown.start].chars.any(is_dash),
+        has_dash_after: @source[shown.end..to].chars.any(is_dash),
+      })
+    }
+
+    to += 1
+    from = to
+    start = end
+  }
 }
