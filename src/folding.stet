@@ -43,7 +43,7 @@ fn is_dash(c: Char) -> Bool {
 // The dashes that belong inside a word.
 fn is_hyphen(c: Char) -> Bool { c is '-' | '\u{2010}' | '\u{2011}' or c == word_hyphen }
 
-fn is_invisible(c: Char) -> Bool {
+pub fn is_invisible(c: Char) -> Bool {
   unicode.is_default_ignorable(c)
     or (unicode.category(c) is :control and not c.is_space() and c != word_hyphen)
 }

@@ -1,0 +1,109 @@
+// Whether the phrase stands as a heading somewhere in the draft.
+fn counts(draft: Str, phrase: Str = "Term") -> Bool {
+  folded = folding.fold(draft)
+  key = folding.key_of(phrase)
+  layout = Layout(folded)
+  for start in 0..folded.text.size {
+    span = Span { start, end: start + key.size }
+    if folded.text.bytes[start..].starts_with(key)
+        and folded.is_whole_words(span)
+        and layout.is_heading(span) {
+      return true
+    }
+  }
+
+  false
+}
+
+// Tries each line by itself and between others, since folding runs neighboring lines together.
+fn expect_lines(lines: [Str], expected: Bool, phrase: Str = "Term") {
+  for line in lines {
+    for above in ["", "Above\n", "Above -\r", "1.\r\n", "Part\n\n", "条\n"] {
+      for below in ["", "\nbelow", "\r- below", "\r\n. below", "\n   12", "\n条"] {
+        draft = "{above}{line}{below}"
+        expect (draft, counts(draft, phrase)) == (draft, expected)
+      }
+    }
+  }
+}
+
+test "without a label, a heading has to be alone on its line" {
+  expect_lines(["Term", "\u{feff} TERM\t", "\u{c}Te\u{ad}rm\u{a0}\u{200b}"], true)
+  expect_lines(
+    ["Term.", "Term: a year", "The Term", "Term 1", "x\u{c}Term", "Term\u{2028}x"],
+    false,
+  )
+  expect_lines(["- Term", "—Term", "• Term", "Term -", "Term—", "Term - a year"], false)
+}
+
+test "a label is a number or letters, with its word, its brackets or its mark" {
+  numbers: List<Text> = ["7", "12", "4.3", "4.3.10", "4 . 3", "٤"]
+  letters: List<Text> = ["a", "Z", "I", "xiv", "X\u{200b}X"]
+  for word in ["", "Section ", "CLAUSE\t", "article  ", "Part ", "§", "§ "] {
+    for numeral in numbers + letters {
+      for mark in [".", " . ", ")", ": ", " - ", "—", " \u{2011}"] {
+        expect counts("{word}{numeral}{mark}Term")
+        expect not counts("{word}{numeral}{mark}{mark}Term")
+        expect not counts("{word}({numeral}){mark}Term")
+      }
+
+      expect counts("{word}({numeral})Term") and counts("{word}( {numeral} ) Term")
+      expect counts("{word}{numeral} Term") == (word != "" or numbers.has(numeral))
+    }
+  }
+
+  expect_lines(["4. Term", "5-Term", "A - Term", "Part I—Term", "Section4 Term"], true)
+  expect_lines(["Section(a) Term"], true)
+  expect_lines(["I - Insurance", "V—Variation"], false)
+  expect counts("I - Insurance", "Insurance") and counts("X—V", "V")
+}
+
+test "nothing else is a label" {
+  expect_lines(["a term.", "IV Term", "ab. Term", "é. Term", "ß. Term", "XL. Term"], false)
+  expect_lines(["Party Term", "Parts: Term", "Part Term", "Part. Term", "Part - A Term"], false)
+  expect_lines(["Schedule 1 Term", "Section One Term", "§§ 1 Term", "(Part 1) Term"], false)
+  expect_lines(["4a. Term", "4.3(a) Term", "4 3 Term", "4..3 Term", ".4 Term", "A.1 Term"], false)
+  expect_lines(["(4 Term", "() Term", "(4.) Term", "[4] Term", "4, Term", "9 (Term)"], false)
+  expect_lines(["See 6. Term", "- A. Term", "- 4. Term", "I - V. Term", "X-I. Term"], false)
+  expect_lines(["A-Term", "A - b Term", "4. The Term", "4. a. Term"], false)
+}
+
+test "a heading may begin with a number of its own" {
+  expect_lines(["1. 30 Days", "1.2. 30 Days", "Part A 30 Days", "30 Days"], true, "30 Days")
+  expect_lines(["1.30 Days", "130 Days", "30 Days. They run"], false, "30 Days")
+}
+
+test "after a label, a heading is followed by the line's end, a dot, a colon or a dash" {
+  expect_lines(["4. Term. This lasts", "4. Term : a", "4. Term—a", "4. Term - a"], true)
+  expect_lines(["4. Term -", "4. Term-1", "4. Term -- a"], true)
+  expect_lines(["4. Term and Renewal", "4. Term, a", "4. Term (a)", "4. Term 2"], false)
+  expect_lines(["4. Term-a", "4. Terms", "4. Term…", "4. Term)", "4. Term条"], false)
+}
+
+test "a heading never counts on a line that ends in a page number" {
+  for leader in ["...", " . ", "   ", ".\u{a0}\u{c}", "\t", "…", ".…", ".\u{200b}.."] {
+    expect_lines(["4. Term: a{leader}3", "4. Term: a{leader}1\u{ad}2 \u{200b}"], false)
+    expect_lines(["4. Term: a{leader}3 days", "4. Term: a{leader}", "4. Term: a{leader}3."], true)
+  }
+
+  for gap in ["", " ", "..", ". ", "\u{a0}\u{a0}", " \u{200b} ", "...p"] {
+    expect_lines(["4. Term: a{gap}3"], true)
+  }
+
+  expect_lines(["Schedule\t1"], false, "Schedule 1")
+}
+
+test "a wrapped heading has its label on its first line, and what follows on its last" {
+  phrase = "Force Majeure"
+  expect_lines(["Force\nMajeure", "9 Force\r\n\r\n  Majeure. Neither"], true, phrase)
+  expect_lines(["9.\nForce Majeure. a", "Force\nMajeure.", "a Force\nMajeure"], false, phrase)
+  expect_lines(["9 Force\nMajeure a", "9 Force\nMajeure...4"], false, phrase)
+  expect_lines(["Article\t1\nTerm"], true, "Article 1 Term")
+}
+
+test "a line goes on after a hyphenated word" {
+  expect_lines(["Sec-\ntion 10 Te\u{ad}\nrm", "XI-\nV. Term", "4. Term: Ser-\nvice"], true)
+  expect_lines(["4. Term: Ser-\nvice   12", "See Sec-\ntion 4. Term", "Da-\nta. Term"], false)
+  expect_lines(["4. 保-\n密", "4. 保密 -\n条"], true, "保密")
+  expect_lines(["4. 保密-\n条", "条-\n保密", "保密\u{ad}\n条"], false, "保密")
+}
