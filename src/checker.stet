@@ -1,18 +1,21 @@
 // Finds every phrase of a policy in a draft, in one pass, and has the rules judge what was found.
 
 import ./folding { Folded }
-import ./policy { Policy }
+import ./headings { Layout }
+import ./policy { Form, Policy }
 import ./rules { Findings, Forbidden, Mention, Span }
 import ./search { Hit, Index }
 
 // What it means to find a phrase. Each case holds an index into one of the policy's lists.
-type Role = clause(Size) | forbidden(Size)
+type Role = clause(Size, Form) | forbidden(Size)
 
 // Whether the policy gives this role to a phrase with this key.
 spec fn has_role(policy: Policy, key: Str, role: Role) -> Bool {
   match role {
-    :clause(clause) => clause < policy.clauses.size
-      and (any phrase in policy.clauses[clause].phrases { phrase.key == key })
+    :clause(clause, form) => clause < policy.clauses.size
+      and (any phrase in policy.clauses[clause].phrases {
+        phrase.form == form and phrase.key == key
+      })
     :forbidden(phrase) => phrase < policy.forbidden.size and policy.forbidden[phrase].key == key
   }
 }
@@ -38,7 +41,9 @@ spec fn are_roles_of(policy: Policy, roles: Map<Text, List<Role>>) -> Bool {
     has_no_repeat(listed) and (every role in listed { has_role(policy, key, role) })
   })
     and (every clause in 0..policy.clauses.size {
-      every phrase in policy.clauses[clause].phrases { lists(roles, phrase.key, :clause(clause)) }
+      every phrase in policy.clauses[clause].phrases {
+        lists(roles, phrase.key, :clause(clause, phrase.form))
+      }
     })
     and (every phrase in 0..policy.forbidden.size {
       lists(roles, policy.forbidden[phrase].key, :forbidden(phrase))
@@ -58,7 +63,7 @@ fn roles_by_key(policy: Policy) -> Map<Text, List<Role>> {
   var roles = Map<Text, List<Role>>()
   for index, clause in policy.clauses {
     for phrase in clause.phrases {
-      roles.get_or_insert(phrase.key, []).push_unique(:clause(index))
+      roles.get_or_insert(phrase.key, []).push_unique(:clause(index, phrase.form))
     }
   }
 
@@ -83,8 +88,10 @@ data Sighting { role: Role, span: Span }
 // Whether `span` holds a phrase that has this role.
 spec fn is_at(policy: Policy, text: Str, role: Role, span: Span) -> Bool {
   match role {
-    :clause(clause) => clause < policy.clauses.size
-      and (any phrase in policy.clauses[clause].phrases { holds(text, span, phrase.key) })
+    :clause(clause, form) => clause < policy.clauses.size
+      and (any phrase in policy.clauses[clause].phrases {
+        phrase.form == form and holds(text, span, phrase.key)
+      })
     :forbidden(phrase) =>
       phrase < policy.forbidden.size and holds(text, span, policy.forbidden[phrase].key)
   }
@@ -160,22 +167,45 @@ fn Checker.find_phrases(self, text: Str) -> List<Sighting> {
   sightings
 }
 
-// Returns the mentions of clauses, which have to be whole words.
+// Whether a phrase of this form may stand at `span`.
+spec fn fits(draft: Folded, form: Form, span: Span) -> Bool {
+  draft.is_whole_words(span) and (form is :plain or Layout(draft).is_heading(span))
+}
+
+// Whether `span` holds one of the clause's phrases, in a place where it counts.
+spec fn counts_at(policy: Policy, draft: Folded, clause: Size, span: Span) -> Bool {
+  any form: Form {
+    is_at(policy, draft.text, :clause(clause, form), span) and fits(draft, form, span)
+  }
+}
+
+// Returns the mentions of clauses, which have to be whole words, and to have their phrase's form.
 fn mentions_among(sightings: [Sighting], draft: Folded) -> List<Mention> {
   claim every mention in result {
-    sightings.has(Sighting { role: :clause(mention.clause), span: mention.span })
-      and draft.is_whole_words(mention.span)
+    any form: Form {
+      sightings.has(Sighting { role: :clause(mention.clause, form), span: mention.span })
+        and fits(draft, form, mention.span)
+    }
   }
 
   claim every found in sightings {
-    if found.role is :clause(clause) and draft.is_whole_words(found.span) {
+    if found.role is :clause(clause, form) and fits(draft, form, found.span) {
       result.has(Mention { clause, span: found.span })
     }
   }
 
+  // The draft's lines are only read if there's a heading to ask about.
+  layout: Layout? = if sightings.any(found => found.role is :clause(_, :heading)) {
+    Layout(draft)
+  } else {
+    none
+  }
+
   var mentions = List<Mention>()
   for Sighting { role, span } in sightings {
-    if role is :clause(clause) and draft.is_whole_words(span) {
+    :clause(clause, form) = role else continue
+    if not draft.is_whole_words(span) { continue }
+    if form is :plain or (layout is some(lines) and lines.is_heading(span)) {
       mentions.push(Mention { clause, span })
     }
   }
@@ -220,17 +250,15 @@ spec fn is_in_order(forbidden: [Forbidden]) -> Bool {
 
 // The spans in the result are in `draft.text`.
 pub fn Checker.check(self, draft: Folded) -> Findings {
-  // A clause is placed at the first of its phrases that stands as whole words, if there is one.
+  // A clause is placed at the first of its phrases that counts, if there is one.
   claim result.placements.size == @policy.clauses.size
   claim every clause in 0..@policy.clauses.size {
-    if result.placements[clause] is some(span) {
-      is_at(@policy, draft.text, :clause(clause), span) and draft.is_whole_words(span)
-    }
+    if result.placements[clause] is some(span) { counts_at(@policy, draft, clause, span) }
   }
 
   claim every clause in 0..@policy.clauses.size {
     every span: Span {
-      if is_at(@policy, draft.text, :clause(clause), span) and draft.is_whole_words(span) {
+      if counts_at(@policy, draft, clause, span) {
         result.placements[clause] is some(placed) and placed.start <= span.start
       }
     }

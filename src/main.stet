@@ -11,9 +11,9 @@ import ./report
 
 // Checks that each draft has the template's clauses in order, and no forbidden phrase.
 data Options {
-  template: cli.File,   // the required clauses: each name, then a line "- PHRASE" for each wording
+  template: cli.File,  // the required clauses: each name, then its "= HEADING" and "- PHRASE" lines
   forbidden: cli.File,  // the phrases that are never accepted: a line "- PHRASE" for each
-  drafts: Drafts,       // the drafts, as UTF-8 plain text
+  drafts: Drafts,  // the drafts, as UTF-8 plain text
 }
 
 type Drafts = List<cli.File> where not it.is_empty(), "name at least one draft"

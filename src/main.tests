@@ -373,3 +373,42 @@ test "a slip that would turn a check off is refused, with how to put it right" w
     )
   })
 }
+
+// Returns a template with a clause for each of these headings.
+fn headed(names: [Str]) -> Text { names.map(name => "{name}\n= {name}\n").join("") }
+
+test "a heading counts alone on its line, or after any kind of label" with scenarios {
+  with_tool(() => {
+    template = headed(["Scope", "Term", "Fees", "Audit", "Notices", "Waiver", "Insurance"])
+      + headed(["Force Majeure", "Disputes", "Governing Law"])
+    draft = "\u{feff}  Scope \r\nARTICLE XIV – TERM\r\nsection 4.3: Fees.\r\n"
+      + "(a) Audit—Once a year.\r\n\u{c}B) Notices\r\n§ 7 Waiver: None.\r\nPart C\tInsurance\r\n"
+      + "9 Force\r\n  Majeure. Neither is liable.\r\nSec-\r\ntion 10 Dis-\r\nputes\r\n"
+      + "ARTICLE XX\r\nGOVERNING LAW"
+    expect check_texts(template, "", draft) == CommandResult { stdout: "draft: PASS\n" }
+  })
+}
+
+const four_clauses = "Definitions\n= Definitions\nTerm\n= Term\n- This lasts\nFees\n= Fees\n"
+  + "Law\n= Governing Law\n"
+
+const contents =
+  "Contents\n1. Definitions.......2\n2. Term: Renewal\t3\n3. Fees . . . 4\n4. Governing Law.… 5\n\n"
+
+test "neither a contents page nor a mention puts a heading out of order" with scenarios {
+  with_tool(() => {
+    draft = "{contents}1. DEFINITIONS\nFees: the sums due for the whole\nterm.\n"
+      + "See clause 4, Governing Law.\n2. Term. One year, or in months 12\n3. Fees\nGoverning Law\n"
+    expect check_texts(four_clauses, "", draft) == CommandResult { stdout: "draft: PASS\n" }
+  })
+}
+
+test "a divider of equals signs, or a heading in the forbidden list, is refused" with scenarios {
+  with_tool(() => {
+    expect check_texts("Term\n- Term\n=== Money ===\n- Fees\n", "", "Term\nFees\n") == refusal(
+      "template: line 3: a phrase after = can't begin with another, and a divider has to begin with #"
+    )
+    expect check_texts("Term\n= Term\n", "- in perpetuity\n= Exclusivity\n", "Term\n")
+      == refusal("forbidden: line 2: expected a line of the form \"- PHRASE\"")
+  })
+}

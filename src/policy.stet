@@ -1,13 +1,18 @@
-// Reads the firm's template and its list of forbidden phrases. In both files a phrase is marked by
-// a dash, so that a slip in the layout is refused, and doesn't become a phrase that never matches.
+// Reads the firm's template and its list of forbidden phrases. In both files a phrase has a mark
+// before it, so that a slip in the layout is refused, and doesn't become a phrase that never
+// matches.
 
 import unicode
 import ./folding
 import ./lines
 
+// Where a phrase counts: anywhere, or only where it stands as a heading.
+pub type Form = plain | heading
+
 pub type Phrase {
   pub readonly wording: Text,  // as the firm wrote it
   pub readonly key: Text,      // what a folded draft is searched for
+  pub readonly form: Form = :plain,
 } where not key.is_empty()
 
 pub data Clause { name: Text, phrases: List<Phrase> }
@@ -16,6 +21,9 @@ pub data Policy { clauses: List<Clause>, forbidden: List<Phrase> }
 
 pub table Mistake       | message: LogLine {
   empty_phrase          | "there is no phrase after the dash"
+  bare_sign             | "there is no phrase after the ="
+  second_sign           | "a phrase after = can't begin with another, and a divider has to begin with #"
+  hidden_sign           | "there is an invisible character before the =, so retype this line"
   second_dash           | "a phrase can't begin with a dash, and a divider has to begin with #"
   last_dash             | "a phrase can't end with a dash, so remove it or add the rest of the phrase"
   quoted_phrase         | "a phrase can't both begin and end with a quotation mark, so remove them"
@@ -47,10 +55,33 @@ fn is_soft_break(c: Char) -> Bool { c is '\u{b}' | '\u{c}' | '\u{85}' | '\u{2028
 
 const quotation_marks = ascii_set("'\"")  // as they are in a key
 
-// Returns the slip that would keep a phrase from being found where the firm means it to be.
-fn slip_in(wording: Str, key: Str) -> Mistake? {
-  if key.is_empty() { return :empty_phrase }
+// What begins a line that holds a phrase.
+table Marker | text: Str {
+  dash       | "-"
+  heading    | "="
+}
+
+// Returns a line's marker, and the wording after it.
+fn split_marker(line: Str) -> (Marker, Str)? {
+  marker = try Marker.all.first_where(marker => line.starts_with(marker.text))
+  (marker, line[marker.text.size..])
+}
+
+fn begins_with_sign(key: Str) -> Bool { key.starts_with("=") }
+
+// Returns why what follows a marker is no phrase at all, as in a divider.
+fn lack_of_phrase(marker: Marker, key: Str) -> Mistake? {
+  if key.is_empty() {
+    return if marker is :dash { :empty_phrase } else { :bare_sign }
+  }
+
   if key.starts_with("-") { return :second_dash }
+  if marker is not :dash and begins_with_sign(key) { :second_sign } else { none }
+}
+
+// Returns the slip that would keep a phrase from being found where the firm means it to be.
+fn slip_in(marker: Marker, wording: Str, key: Str) -> Mistake? {
+  if lack_of_phrase(marker, key) is some(mistake) { return mistake }
 
   // The key has no whitespace beside a #, so this goes by the words that show.
   words = unicode.words(wording).map(folding.key_of).filter(word => not word.is_empty())
@@ -63,11 +94,10 @@ fn slip_in(wording: Str, key: Str) -> Mistake? {
   none
 }
 
-// Whether what follows a # has the form "- PHRASE". A divider doesn't.
+// Whether what follows a # is a marker and a phrase. A divider isn't.
 fn is_commented_phrase(comment: Str) -> Bool {
-  wording = unicode.trim(comment).strip_prefix("-") else return false
-  key = folding.key_of(wording)
-  not key.is_empty() and not key.starts_with("-")
+  (marker, wording) = split_marker(unicode.trim(comment)) else return false
+  lack_of_phrase(marker, folding.key_of(wording)) is none
 }
 
 // Returns the lines that are neither blank nor comments.
@@ -81,10 +111,11 @@ fn read_entries(text: Str) -> List<Entry> {
 
     if trimmed.strip_prefix("#") is some(comment) {
       if comment_line is none and not is_commented_phrase(comment) { comment_line = line }
-    } else if trimmed.strip_prefix("-") is some(wording) {
+    } else if split_marker(trimmed) is some((marker, wording)) {
       key = folding.key_of(wording)
-      if slip_in(wording, key) is some(mistake) { fail Invalid { line, mistake } }
-      phrase = Phrase { wording: unicode.trim(wording), key }
+      if slip_in(marker, wording, key) is some(mistake) { fail Invalid { line, mistake } }
+      form: Form = if marker is :heading { :heading } else { :plain }
+      phrase = Phrase { wording: unicode.trim(wording), key, form }
       entries.push(Entry { line, content: :phrase(phrase), comment_line: comment_line.take() })
     } else {
       entries.push(Entry { line, content: :name(trimmed), comment_line: comment_line.take() })
@@ -104,9 +135,9 @@ pub fn parse_template(text: Str) -> List<Clause> {
     line = entry.line
     match entry.content {
       :name(name) => {
-        if not names.add(folding.key_of_name(name)) {
-          fail Invalid { line, mistake: :repeated_clause }
-        }
+        key = folding.key_of_name(name)
+        if begins_with_sign(key) { fail Invalid { line, mistake: :hidden_sign } }
+        if not names.add(key) { fail Invalid { line, mistake: :repeated_clause } }
 
         if entries.get(index + 1)?.content is not some(:phrase(_)) {
           fail Invalid { line, mistake: :clause_without_phrase }
@@ -135,8 +166,11 @@ pub fn parse_template(text: Str) -> List<Clause> {
 pub fn parse_forbidden(text: Str) -> List<Phrase> {
   var phrases = List<Phrase>(), keys = Set<Text>()
   for entry in read_entries(text) {
-    :phrase(phrase) = entry.content else fail Invalid { line: entry.line, mistake: :not_a_phrase }
-    if keys.add(phrase.key) { phrases.push(phrase) }
+    if entry.content is :phrase(phrase) and phrase.form is :plain {
+      if keys.add(phrase.key) { phrases.push(phrase) }
+    } else {
+      fail Invalid { line: entry.line, mistake: :not_a_phrase }
+    }
   }
 
   phrases

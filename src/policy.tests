@@ -155,18 +155,18 @@ type Slip =
   | commented(Space, Filler)
   | last_dash(Margin, Dash)
 
-fn Slip.line(self, listed: Listed) -> Text {
+fn Slip.line(self, listed: Listed, marker: Str = "-") -> Text {
   Listed { wording, layout } = listed
   words = wording.written
   match self {
     :run_together(first, between, second) =>
       layout.line(first.text, "{words}{between.text}{second.text} {words}")
-    :second_dash(gap) => layout.line("-", "-{gap.text}{words}")
-    :divider(gap, length) => layout.line("-", "-{gap.text}".repeat(Int(length) + 1))
+    :second_dash(gap) => layout.line(marker, "-{gap.text}{words}")
+    :divider(gap, length) => layout.line(marker, "-{gap.text}".repeat(Int(length) + 1))
     :quoted(open, gap, close) =>
-      layout.line("-", "{open.text}{gap.text}{words}{gap.text}{close.text}")
-    :commented(gap, filler) => layout.line("-", "{words}{gap.text}{filler.text}#{words}")
-    :last_dash(gap, dash) => layout.line("-", "{words}{gap.text}{dash.text}")
+      layout.line(marker, "{open.text}{gap.text}{words}{gap.text}{close.text}")
+    :commented(gap, filler) => layout.line(marker, "{words}{gap.text}{filler.text}#{words}")
+    :last_dash(gap, dash) => layout.line(marker, "{words}{gap.text}{dash.text}")
   }
 }
 
@@ -186,6 +186,9 @@ test "a slip anywhere in either list is refused, with its line" (
   text = start + written(below)
   expect refused_line(() => parse_forbidden(text).size) == line
   expect refused_line(() => parse_template("Term\n{text}").size) == line + 1
+
+  heading = "Term\n- a\n" + written(above) + slip.line(listed, "=") + written(below)
+  expect refused_line(() => parse_template(heading).size) == line + 1
 }
 
 test "a soft break at either end of a line is only a margin" {
@@ -211,6 +214,10 @@ table Comment  | text: Str    | is_phrase: Bool = false {
   ruled_name   | "# -- Insurance --"
   phrase       | "# - Part 1" | true
   tight_phrase | "#-Part 1"   | true
+  lone_sign    | "# ="
+  double_rule  | "# ====="
+  signed_name  | "# === Insurance ==="
+  old_heading  | "# = Part 1" | true
 }
 
 type Gap = List<(Layout, Comment)> where it.size <= 2
@@ -239,4 +246,33 @@ test "a comment may stand anywhere but between two phrases of a clause, unless i
   }
 
   expect parse_forbidden("- a\n{comments(between_phrases)}- b") == parse_forbidden("- a\n- b")
+}
+
+test "a clause may mix headings with other phrases" {
+  expect parse_template("Term\n= Term\n# = Duration\n- Term\n  =In force")[0].phrases == [
+    Phrase { wording: "Term", key: "term", form: :heading },
+    Phrase { wording: "Term", key: "term" },
+    Phrase { wording: "In force", key: "in force", form: :heading },
+  ]
+}
+
+test "a slip in a heading's line is refused, with its line" {
+  slips: [(Str, Mistake)] = [
+    ("=", :bare_sign),
+    ("=== Money ===", :second_sign),
+    ("= \u{200b}= Money", :second_sign),
+    ("\u{200b}= Money", :hidden_sign),
+    ("# Money\n= Money", :comment_among_phrases),
+  ]
+
+  for (slip, mistake) in slips {
+    expect parse_template("Term\n- Term\n{slip}\n- Fees") fails Invalid { line: 3, mistake }
+  }
+
+  expect parse_template("= Term") fails Invalid { line: 1, mistake: :phrase_before_clause }
+  expect parse_forbidden("- a\n= Exclusivity") fails Invalid { line: 2, mistake: :not_a_phrase }
+}
+
+test "a phrase after a dash may begin with a sign" {
+  expect parse_forbidden("- = 0\n- > 5 days").map(phrase => phrase.wording) == ["= 0", "> 5 days"]
 }

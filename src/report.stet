@@ -77,9 +77,17 @@ fn Draft.cite(self, found: Span) -> Text {
   "    line {@lines.number_at(span.start)}: \"{excerpt.quote(@folded.source, span)}\"\n"
 }
 
+fn looked_for(phrases: [Phrase]) -> Text {
+  wordings = phrases.map(phrase => match phrase.form {
+    :plain => quoted(phrase.wording)
+    :heading => "heading {quoted(phrase.wording)}"
+  })
+
+  "    looked for {wordings.join(" or ")}\n"
+}
+
 fn describe_missing(clause: Clause) -> Text {
-  accepted = clause.phrases.map(phrase => quoted(phrase.wording)).join(" or ")
-  "  missing: {quoted(clause.name)}\n    looked for {accepted}\n"
+  "  missing: {quoted(clause.name)}\n{looked_for(clause.phrases)}"
 }
 
 fn describe_violation(
