@@ -71,8 +71,20 @@ fn span_of(draft: [model.Piece], found: model.Occurrence) -> Span {
   }
 }
 
+// Returns a draft with a few titles for each clause, since few others would have a heading.
+fn titled(clauses: model.Clauses) -> List<model.Piece> {
+  model.spell(clauses.flat_map(((first, second)) => {
+    [first, second, first].map(accepted => model.Part.title(accepted.wording))
+  }))
+}
+
 test "the checker agrees with the model" (clauses: model.Clauses, parts: List<model.Part>) {
   draft = model.spell(parts)
+  expect_as_model(draft, model.without_headings(clauses))
+  expect_as_model(draft + titled(clauses), clauses)
+}
+
+fn expect_as_model(draft: [model.Piece], clauses: model.Clauses) {
   findings = check_draft(
     model.template_text(clauses),
     model.forbidden_text(model.Wording.all),
@@ -180,6 +192,11 @@ test "hyphenating a draft's words never changes its problems" (
   parts: List<model.Part>,
 ) {
   draft = model.spell(parts)
+  expect_same_when_hyphenated(draft, model.without_headings(clauses))
+  expect_same_when_hyphenated(draft + titled(clauses), clauses)
+}
+
+fn expect_same_when_hyphenated(draft: [model.Piece], clauses: model.Clauses) {
   var hyphenated = ""
   for at, piece in draft {
     hyphenated.add(piece.written)

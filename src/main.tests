@@ -150,15 +150,19 @@ test "the whole report agrees with the model" (
   draft = model.spell(parts)
 
   // Most drafts lack a clause, so this one has them all, and may well pass.
-  complete =
-    model.spell(clauses.flat_map(((first, _)) => [model.Part.wording(first), :piece(:lf)])) + draft
+  complete = model.spell(clauses.flat_map(((first, _)) => [
+    model.Part.wording(first.wording),
+    :piece(:lf),
+  ])) + draft
 
   // And most lines are too short to be cut.
   one_line = (draft + complete).filter(piece => not model.ends_line(piece))
   with_tool(() => {
-    expect_report(draft, clauses, forbidden)
-    expect_report(complete, clauses, forbidden)
-    expect_report(one_line, clauses, forbidden)
+    for template in [clauses, model.without_headings(clauses)] {
+      expect_report(draft, template, forbidden)
+      expect_report(complete, template, forbidden)
+      expect_report(one_line, template, forbidden)
+    }
   })
 }
 

@@ -11,6 +11,10 @@ pub table Piece  | written: Str     | reads: Str | joined: Str? = none {
   capital_b      | "B"              | "b"
   s              | "s"              | "s"
   sharp_s        | "ß"              | "ss"
+  i              | "I"              | "i"
+  p              | "P"              | "p"
+  r              | "r"              | "r"
+  t              | "t"              | "t"
   plain_e        | "e"              | "e"
   e              | "é"              | "é"
   capital_e      | "É"              | "é"
@@ -25,6 +29,11 @@ pub table Piece  | written: Str     | reads: Str | joined: Str? = none {
   cr             | "\r"             | " "
   cr_lf          | "\r\n"           | " "
   stop           | "."              | "."
+  ellipsis       | "…"              | "…"
+  colon          | ":"              | ":"
+  open           | "("              | "("
+  close          | ")"              | ")"
+  section        | "§"              | "§"
   apostrophe     | "'"              | "'"
   curly_single   | "\u{2019}"       | "'"
   acute          | "´"              | "'"
@@ -65,7 +74,50 @@ pub table Wording | written: Str | reads: Str {
 }
 
 // Pieces that are drawn one at a time seldom spell a long phrase, so a draft has whole ones too.
-pub type Part = piece(Piece) | wording(Wording)
+// A title is a line that comes close to being a heading, or is one.
+pub type Part = piece(Piece) | wording(Wording) | title(Wording)
+
+// What may come before a title's wording, in three parts, and what may come after it.
+const title_words: List<List<Piece>> = [
+  [],
+  [],
+  [:tab],
+  [:section],
+  [:p, :a, :r, :t, :space],
+  [:p, :a, :r, :hyphen, :lf, :t],
+  [:dash],
+]
+
+const title_numerals: List<List<Piece>> = [
+  [],
+  [:digit],
+  [:digit, :stop, :digit],
+  [:capital_b],
+  [:i, :zero_width, :i],
+  [:open, :a, :close],
+]
+
+const title_marks: List<List<Piece>> = [
+  [:space],
+  [:space],
+  [:stop, :space],
+  [:close],
+  [:space, :colon],
+  [:hyphen],
+  [:dash],
+]
+
+const title_endings: List<List<Piece>> = [
+  [],
+  [],
+  [:space],
+  [:dash],
+  [:stop, :space, :b],
+  [:colon, :space, :digit],
+  [:space, :b],
+  [:stop, :space, :stop, :digit],
+  [:colon, :b, :hyphen, :lf, :a, :ellipsis, :digit, :space],
+]
 
 // What may split a wording, or join it to the next.
 const splits: List<List<Piece>> = [
@@ -86,6 +138,20 @@ pub fn spell(parts: [Part]) -> List<Piece> {
   for part in parts {
     match part {
       :piece(piece) => draft.push(piece)
+      :title(wording) => {
+        draft.push(:lf)
+        for choices in [title_words, title_numerals, title_marks] {
+          draft.append(sim.one_of(choices))
+        }
+
+        for c in wording.reads.chars {
+          draft.push(
+            Piece.all.first_where(piece => piece.reads == "{c}") else panic("it has a piece")
+          )
+        }
+
+        draft.append(sim.one_of(title_endings) + [:lf])
+      }
       :wording(wording) => {
         for c in wording.reads.chars {
           spellings = Piece.all.filter(piece => piece.reads.starts_with("{c}"))
@@ -109,12 +175,22 @@ pub fn joined_text(draft: [Piece]) -> Text {
   draft.map(piece => piece.joined else piece.written).join("")
 }
 
-pub type Clauses = List<(Wording, Wording)> where 1 <= it.size <= 4
+pub data Accepted { wording: Wording, is_heading: Bool }
+pub type Clauses = List<(Accepted, Accepted)> where 1 <= it.size <= 4
+
+pub fn without_headings(clauses: Clauses) -> Clauses {
+  clauses.map(((first, second)) => {
+    (Accepted { ..first, is_heading: false }, Accepted { ..second, is_heading: false })
+  })
+}
 
 pub fn template_text(clauses: Clauses) -> Text {
   var template = ""
   for index, (first, second) in clauses {
-    template.add("Clause {index}\n- {first.written}\n- {second.written}\n")
+    template.add("Clause {index}\n")
+    for each in [first, second] {
+      template.add("{if each.is_heading { "=" } else { "-" }} {each.wording.written}\n")
+    }
   }
 
   template
@@ -128,7 +204,7 @@ pub fn forbidden_text(forbidden: [Wording]) -> Text {
 data Reading { c: Char, piece: Size }
 
 pub fn is_letter(piece: Piece?) -> Bool {
-  piece?.reads is some("a" | "b" | "s" | "ss" | "e" | "é" | "条")
+  piece?.reads is some("a" | "b" | "s" | "ss" | "i" | "p" | "r" | "t" | "e" | "é" | "条")
 }
 
 fn shown_before(draft: [Piece], at: Size) -> Piece? {
@@ -232,11 +308,70 @@ pub fn occurrences(draft: [Piece], wordings: [Wording]) -> List<Occurrence> {
   found
 }
 
+fn is_number(text: Str) -> Bool {
+  text.split('.').all(part => not part.is_blank() and part.trim().chars.all(c => c == '1'))
+}
+
+fn is_letters(text: Str) -> Bool {
+  text.char_list() is ['a'..='z'] or (text != "" and text.chars.all(c => c == 'i'))
+}
+
+fn is_numeral(text: Str) -> Bool { is_number(text) or is_letters(text.trim()) }
+
+fn is_label(text: Str) -> Bool {
+  if text.strip_prefix("part") is some(rest) and rest.bytes.first() is some('a'..='z') {
+    return false
+  }
+
+  after_word = text.strip_prefix("part") else text.strip_prefix("§")
+  rest = (after_word else text).trim()
+  is_number(rest)
+    or (after_word is not none and is_letters(rest))
+    or (rest.starts_with("(") and rest.strip_suffix(")") is some(open) and is_numeral(open[1..]))
+    or [".", ")", ":", "-"].any(mark => rest.strip_suffix(mark) is some(bare) and is_numeral(bare))
+}
+
+fn ends_in_page_number(line: [Piece]) -> Bool {
+  var rest = line.filter(piece => piece.reads != ""), run = List<Piece>()
+  while rest.last()?.reads == " " { _ = rest.pop() }
+  if rest.last() != Piece.digit { return false }
+  while rest.last() == Piece.digit { _ = rest.pop() }
+  while rest.pop() is some(piece) and piece.reads is "." | "…" | " " { run.push(piece) }
+  run.size >= 3 or run.has(:tab) or run.has(:ellipsis)
+}
+
+// Returns the pieces from `start` to `end`, line by line, with each hyphenated word made whole.
+fn whole_lines(draft: [Piece], start: Size, end: Size) -> List<List<Piece>> {
+  unread = hyphenation(draft)
+  var lines: List<List<Piece>> = [[]]
+  for at in start..end {
+    if unread.has(at) { continue }
+    if ends_line(draft[at]) { lines.push([]) } else { lines[lines.size - 1].push(draft[at]) }
+  }
+
+  lines
+}
+
+fn reading(pieces: [Piece]) -> Text { pieces.map(piece => piece.reads).join("").trim() }
+
+fn is_heading(draft: [Piece], found: Occurrence) -> Bool {
+  [.., before] = whole_lines(draft, 0, found.start) else panic("there is always a line")
+  [.., last] = whole_lines(draft, 0, found.end) else panic("there is always a line")
+  after = whole_lines(draft, found.end, draft.size)[0]
+  is_alone = reading(before) == "" and reading(after) == ""
+  is_closed = reading(after).bytes.first() is none | some('.' | ':' | '-')
+  (is_alone or (is_label(reading(before)) and is_closed)) and not ends_in_page_number(last + after)
+}
+
 // Of two phrases that start together, the shorter one is the one that's quoted.
 pub fn placements(draft: [Piece], clauses: Clauses) -> List<Occurrence?> {
   clauses.map(((first, second)) => {
-    whole = occurrences(draft, [first, second]).filter(found => found.is_whole_words)
-    whole.sorted_by(found => (found.start, found.end)).first()
+    counting = occurrences(draft, [first.wording, second.wording]).filter(found => {
+      found.is_whole_words
+        and (not [first, second][found.wording].is_heading or is_heading(draft, found))
+    })
+
+    counting.sorted_by(found => (found.start, found.end)).first()
   })
 }
 
@@ -290,7 +425,7 @@ pub fn report(draft: [Piece], clauses: Clauses, listed: [Wording]) -> List<Repor
     if placed[clause] is not none { continue }
     problems += 1
     lines.push(:exactly("  missing: \"Clause {clause}\""))
-    lines.push(:exactly("    looked for {in_quotes(first)} or {in_quotes(second)}"))
+    lines.push(:exactly("    looked for {sought(first)} or {sought(second)}"))
   }
 
   for (clause, earlier) in violations(placed) {
@@ -323,3 +458,7 @@ pub fn report(draft: [Piece], clauses: Clauses, listed: [Wording]) -> List<Repor
 }
 
 fn in_quotes(wording: Wording) -> Text { "\"{squeezed(wording.written)}\"" }
+
+fn sought(accepted: Accepted) -> Text {
+  "{if accepted.is_heading { "heading " } else { "" }}{in_quotes(accepted.wording)}"
+}
