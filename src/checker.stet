@@ -3,7 +3,7 @@
 import ./folding { Folded }
 import ./headings { Layout }
 import ./policy { Form, Policy }
-import ./rules { Findings, Forbidden, Mention, Span }
+import ./rules { Findings, Forbidden, Mention, Span, Standing }
 import ./search { Hit, Index }
 
 // What it means to find a phrase. Each case holds an index into one of the policy's lists.
@@ -167,30 +167,56 @@ fn Checker.find_phrases(self, text: Str) -> List<Sighting> {
   sightings
 }
 
-// Whether a phrase of this form may stand at `span`.
-spec fn fits(draft: Folded, form: Form, span: Span) -> Bool {
-  draft.is_whole_words(span) and (form is :plain or Layout(draft).is_heading(span))
+// The standing of a phrase of this form, if it's at `span`.
+spec fn standing_at(draft: Folded, form: Form, span: Span) -> Standing {
+  if form is :plain or Layout(draft).is_heading(span) { :counts } else { :not_a_heading }
 }
 
-// Whether `span` holds one of the clause's phrases, in a place where it counts.
-spec fn counts_at(policy: Policy, draft: Folded, clause: Size, span: Span) -> Bool {
+// Whether one of the clause's phrases is at the mention's span, as whole words and with its
+// standing.
+spec fn is_mention(policy: Policy, draft: Folded, mention: Mention) -> Bool {
   any form: Form {
-    is_at(policy, draft.text, :clause(clause, form), span) and fits(draft, form, span)
+    is_at(policy, draft.text, :clause(mention.clause, form), mention.span)
+      and draft.is_whole_words(mention.span)
+      and mention.standing == standing_at(draft, form, mention.span)
   }
 }
 
-// Returns the mentions of clauses, which have to be whole words, and to have their phrase's form.
+// Whether `first` is the clause's first mention with this standing, or none if it has no such one.
+spec fn is_first(
+  policy: Policy,
+  draft: Folded,
+  clause: Size,
+  standing: Standing,
+  first: Span?,
+) -> Bool {
+  (if first is some(span) {
+    is_mention(policy, draft, Mention { clause, span, standing })
+  })
+    and (every span: Span {
+      if is_mention(policy, draft, Mention { clause, span, standing }) {
+        first is some(found) and found.start <= span.start
+      }
+    })
+}
+
+// Returns the mentions of clauses, which have to be whole words.
 fn mentions_among(sightings: [Sighting], draft: Folded) -> List<Mention> {
   claim every mention in result {
     any form: Form {
       sightings.has(Sighting { role: :clause(mention.clause, form), span: mention.span })
-        and fits(draft, form, mention.span)
+        and draft.is_whole_words(mention.span)
+        and mention.standing == standing_at(draft, form, mention.span)
     }
   }
 
   claim every found in sightings {
-    if found.role is :clause(clause, form) and fits(draft, form, found.span) {
-      result.has(Mention { clause, span: found.span })
+    if found.role is :clause(clause, form) and draft.is_whole_words(found.span) {
+      result.has(Mention {
+        clause,
+        span: found.span,
+        standing: standing_at(draft, form, found.span),
+      })
     }
   }
 
@@ -203,10 +229,13 @@ fn mentions_among(sightings: [Sighting], draft: Folded) -> List<Mention> {
 
   var mentions = List<Mention>()
   for Sighting { role, span } in sightings {
-    :clause(clause, form) = role else continue
-    if not draft.is_whole_words(span) { continue }
-    if form is :plain or (layout is some(lines) and lines.is_heading(span)) {
-      mentions.push(Mention { clause, span })
+    if role is :clause(clause, form) and draft.is_whole_words(span) {
+      has_form = form is :plain or (layout is some(lines) and lines.is_heading(span))
+      mentions.push(Mention {
+        clause,
+        span,
+        standing: if has_form { :counts } else { :not_a_heading },
+      })
     }
   }
 
@@ -253,15 +282,12 @@ pub fn Checker.check(self, draft: Folded) -> Findings {
   // A clause is placed at the first of its phrases that counts, if there is one.
   claim result.placements.size == @policy.clauses.size
   claim every clause in 0..@policy.clauses.size {
-    if result.placements[clause] is some(span) { counts_at(@policy, draft, clause, span) }
+    is_first(@policy, draft, clause, :counts, result.placements[clause])
   }
 
+  claim result.passed_over.size == @policy.clauses.size
   claim every clause in 0..@policy.clauses.size {
-    every span: Span {
-      if counts_at(@policy, draft, clause, span) {
-        result.placements[clause] is some(placed) and placed.start <= span.start
-      }
-    }
+    is_first(@policy, draft, clause, :not_a_heading, result.passed_over[clause])
   }
 
   // The forbidden phrases are listed wherever they occur and nowhere else, once, and in order.

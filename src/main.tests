@@ -102,10 +102,10 @@ test "a second list is refused, and doesn't replace the first" with scenarios {
 
 // Each side of the marked words is the rest of their line. Only a long one may be cut, at its far
 // end, and … has to show that. The ^ and $ keep a space at that end, which a cut may leave.
-fn expect_citation(printed: Str, citation: model.Citation) {
+fn expect_citation(printed: Str, lead: Str, citation: model.Citation) {
   model.Citation { line, before, words, after } = citation
   (label, some(quotation)) = printed.cut(':') else panic("this isn't a citation: {printed}")
-  expect label == "    line {line}"
+  expect label == "    {lead}line {line}"
 
   marked = model.squeezed("«{words}»")
   (left, some(right)) = quotation.cut_text(marked) else panic("{marked} isn't in {printed}")
@@ -134,7 +134,8 @@ fn expect_report(draft: [model.Piece], clauses: model.Clauses, forbidden: [model
   for index, line in expected {
     match line {
       :exactly(text) => expect printed[index] == text
-      :cites(citation) => expect_citation(printed[index], citation)
+      :cites(citation) => expect_citation(printed[index], "", citation)
+      :mentions(citation) => expect_citation(printed[index], "mentioned on ", citation)
     }
   }
 
@@ -414,5 +415,62 @@ test "a divider of equals signs, or a heading in the forbidden list, is refused"
     )
     expect check_texts("Term\n= Term\n", "- in perpetuity\n= Exclusivity\n", "Term\n")
       == refusal("forbidden: line 2: expected a line of the form \"- PHRASE\"")
+  })
+}
+
+test "a clause that's been cut is missing, though the contents page has it" with scenarios {
+  with_tool(() => {
+    draft = "{contents}1. Definitions\n2. Governing Law\n3. Fees: £5 a day.\n"
+    expect check_texts(four_clauses, "", draft) == failure("""
+      draft: FAIL, 2 problems
+        missing: "Term"
+          looked for heading "Term" or "This lasts"
+          mentioned on line 3: "2. «Term»: Renewal 3"
+        out of order: "Law" should follow "Fees"
+          line 8: "2. «Governing Law»"
+          line 9: "3. «Fees»: £5 a day."
+      """)
+  })
+}
+
+test "a missing clause shows its first mention, if it has one in whole words" with scenarios {
+  with_tool(() => {
+    template = "Term\n= Term\n= Duration\n"
+      + headed(["Fees", "Audit", "Notices", "Waiver"])
+      + "Law\n= Governing Law\n"
+    draft = """
+      4. Term and Renewal
+      It runs for
+      a term.
+      Fees: the sums due.
+      See 6. Audit.
+      7. Notices: Ser-
+      vice   12
+      8. Non-waiver
+      Section 9 (Governing Law)
+
+      """
+    expect check_texts(template, "", draft) == failure("""
+      draft: FAIL, 6 problems
+        missing: "Term"
+          looked for heading "Term" or heading "Duration"
+          mentioned on line 1: "4. «Term» and Renewal"
+        missing: "Fees"
+          looked for heading "Fees"
+          mentioned on line 4: "«Fees»: the sums due."
+        missing: "Audit"
+          looked for heading "Audit"
+          mentioned on line 5: "See 6. «Audit»."
+        missing: "Notices"
+          looked for heading "Notices"
+          mentioned on line 6: "7. «Notices»: Ser-"
+        missing: "Waiver"
+          looked for heading "Waiver"
+        missing: "Law"
+          looked for heading "Governing Law"
+          mentioned on line 9: "Section 9 («Governing Law»)"
+      """)
+    expect check_texts("A\n= Term of use\n= Term\n", "", "The term of use").stdout
+      .ends_with("mentioned on line 1: \"The «term» of use\"\n")
   })
 }

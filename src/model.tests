@@ -364,14 +364,15 @@ fn is_heading(draft: [Piece], found: Occurrence) -> Bool {
 }
 
 // Of two phrases that start together, the shorter one is the one that's quoted.
+fn first_whole(found: [Occurrence]) -> Occurrence? {
+  found.filter(each => each.is_whole_words).sorted_by(each => (each.start, each.end)).first()
+}
+
 pub fn placements(draft: [Piece], clauses: Clauses) -> List<Occurrence?> {
   clauses.map(((first, second)) => {
-    counting = occurrences(draft, [first.wording, second.wording]).filter(found => {
-      found.is_whole_words
-        and (not [first, second][found.wording].is_heading or is_heading(draft, found))
-    })
-
-    counting.sorted_by(found => (found.start, found.end)).first()
+    first_whole(occurrences(draft, [first.wording, second.wording]).filter(found => {
+      not [first, second][found.wording].is_heading or is_heading(draft, found)
+    }))
   })
 }
 
@@ -415,7 +416,7 @@ pub fn citation(draft: [Piece], found: Occurrence) -> Citation {
 // Returns the text with one space for each run of whitespace, and none at its ends.
 pub fn squeezed(text: Str) -> Text { text.replace("\u{a0}", " ").words().list().join(" ") }
 
-pub type ReportLine = exactly(Text) | cites(Citation)
+pub type ReportLine = exactly(Text) | cites(Citation) | mentions(Citation)
 
 // Returns the lines of the report on a draft that's called "draft".
 pub fn report(draft: [Piece], clauses: Clauses, listed: [Wording]) -> List<ReportLine> {
@@ -426,6 +427,9 @@ pub fn report(draft: [Piece], clauses: Clauses, listed: [Wording]) -> List<Repor
     problems += 1
     lines.push(:exactly("  missing: \"Clause {clause}\""))
     lines.push(:exactly("    looked for {sought(first)} or {sought(second)}"))
+    if first_whole(occurrences(draft, [first.wording, second.wording])) is some(found) {
+      lines.push(:mentions(citation(draft, found)))
+    }
   }
 
   for (clause, earlier) in violations(placed) {

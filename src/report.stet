@@ -27,7 +27,8 @@ pub fn describe(name: Str, folded: Folded, policy: Policy, findings: Findings) -
 fn describe_problems(folded: Folded, policy: Policy, findings: Findings) -> List<Text> {
   claim result.size == findings.missing.size + findings.violations.size + findings.forbidden.size
   claim every i, clause in findings.missing {
-    result[i] == describe_missing(policy.clauses[clause])
+    result[i]
+      == describe_missing(Draft(folded), policy.clauses[clause], findings.passed_over[clause])
   }
 
   claim every i, violation in findings.violations {
@@ -41,7 +42,9 @@ fn describe_problems(folded: Folded, policy: Policy, findings: Findings) -> List
   }
 
   draft = Draft(folded)
-  var entries = findings.missing.map(clause => describe_missing(policy.clauses[clause]))
+  var entries = findings.missing.map(
+    clause => describe_missing(draft, policy.clauses[clause], findings.passed_over[clause])
+  )
   entries.append(
     findings.violations.map(
       violation => describe_violation(draft, policy.clauses, findings.placements, violation)
@@ -68,13 +71,13 @@ type Draft { folded: read Folded, lines: Lines }
 
 fn Draft.new(folded: Folded) -> Draft { Draft { folded, lines: Lines(folded.source) } }
 
-fn Draft.cite(self, found: Span) -> Text {
+fn Draft.cite(self, found: Span, lead: Str = "") -> Text {
   claim result.starts_with(
-    "    line {1 + lines.endings_before(@folded.source, @folded.source_span(found).start)}: "
+    "    {lead}line {1 + lines.endings_before(@folded.source, @folded.source_span(found).start)}: "
   )
 
   span = @folded.source_span(found)
-  "    line {@lines.number_at(span.start)}: \"{excerpt.quote(@folded.source, span)}\"\n"
+  "    {lead}line {@lines.number_at(span.start)}: \"{excerpt.quote(@folded.source, span)}\"\n"
 }
 
 fn looked_for(phrases: [Phrase]) -> Text {
@@ -86,8 +89,9 @@ fn looked_for(phrases: [Phrase]) -> Text {
   "    looked for {wordings.join(" or ")}\n"
 }
 
-fn describe_missing(clause: Clause) -> Text {
-  "  missing: {quoted(clause.name)}\n{looked_for(clause.phrases)}"
+fn describe_missing(draft: Draft, clause: Clause, mention: Span?) -> Text {
+  citation = mention.map(span => draft.cite(span, "mentioned on ")) else ""
+  "  missing: {quoted(clause.name)}\n{looked_for(clause.phrases)}{citation}"
 }
 
 fn describe_violation(

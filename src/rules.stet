@@ -4,8 +4,11 @@
 // A range of bytes in a draft. In findings, that is its folded text.
 pub data Span { start: Size, end: Size }
 
+// Whether a mention can place its clause, and if not, why.
+pub type Standing = counts | not_a_heading
+
 // An occurrence of one of a clause's accepted phrases.
-pub data Mention { clause: Size, span: Span }
+pub data Mention { clause: Size, span: Span, standing: Standing = :counts }
 
 // `clause` doesn't start after `should_follow`, which the template lists before it.
 pub data Violation { clause: Size, should_follow: Size }
@@ -16,6 +19,8 @@ pub data Forbidden { phrase: Size, span: Span }
 // Only `judge` makes these, so whoever gets one can rely on its claims.
 pub type Findings {
   pub readonly placements: List<Span?>,
+  // For each clause, the first mention that didn't count. It's shown if the clause is missing.
+  pub readonly passed_over: List<Span?>,
   pub readonly missing: List<Size>,
   pub readonly violations: List<Violation>,
   pub readonly forbidden: List<Forbidden>,
@@ -63,37 +68,43 @@ pub fn Findings.problem_count(self) -> Int { @missing.size + @violations.size + 
 
 pub fn Findings.is_pass(self) -> Bool { @problem_count() == 0 }
 
-// Whether `placement` is the earliest of the clause's mentions, or none if it has no mention.
-spec fn is_earliest(placement: Span?, clause: Int, mentions: [Mention]) -> Bool {
-  if placement is some(span) {
-    (any mention in mentions { mention.clause == clause and mention.span == span })
+spec fn is_of(mention: Mention, clause: Int, standing: Standing) -> Bool {
+  mention.clause == clause and mention.standing == standing
+}
+
+// Whether `first` is the earliest of the clause's mentions with this standing, or none if it has
+// no such mention.
+spec fn is_earliest(first: Span?, clause: Int, standing: Standing, mentions: [Mention]) -> Bool {
+  if first is some(span) {
+    (any mention in mentions { is_of(mention, clause, standing) and mention.span == span })
       and (every mention in mentions {
-        if mention.clause == clause { span.start <= mention.span.start }
+        if is_of(mention, clause, standing) { span.start <= mention.span.start }
       })
   } else {
-    every mention in mentions { mention.clause != clause }
+    every mention in mentions { not is_of(mention, clause, standing) }
   }
 }
 
-// Returns each clause's placement, or none for a missing one. The mentions may be in any order.
+// Returns each clause's earliest mention with this standing. The mentions may be in any order.
 // Of two that start together, the shorter one is kept.
-fn place(clause_count: Size, mentions: [Mention]) -> List<Span?> {
+fn earliest(clause_count: Size, mentions: [Mention], standing: Standing) -> List<Span?> {
   require every mention in mentions { mention.clause < clause_count }
   claim result.size == clause_count
-  claim every clause in 0..clause_count { is_earliest(result[clause], clause, mentions) }
+  claim every clause in 0..clause_count { is_earliest(result[clause], clause, standing, mentions) }
 
-  var placements: List<Span?> = List.filled(clause_count, none)
+  var firsts: List<Span?> = List.filled(clause_count, none)
   for mention in mentions {
+    if mention.standing != standing { continue }
+
     span = mention.span
-    if placements[mention.clause] is some(best)
-        and (best.start, best.end) <= (span.start, span.end) {
+    if firsts[mention.clause] is some(best) and (best.start, best.end) <= (span.start, span.end) {
       continue
     }
 
-    placements[mention.clause] = span
+    firsts[mention.clause] = span
   }
 
-  placements
+  firsts
 }
 
 // Whether both clauses are in the draft, and `later` fails to start after `earlier`.
@@ -188,39 +199,49 @@ pub spec fn is_complete_and_increasing(placements: [Span?]) -> Bool {
 pub fn judge(clause_count: Size, mentions: [Mention], take forbidden: List<Forbidden>) -> Findings {
   require every mention in mentions { mention.clause < clause_count }
   claim result.placements.size == clause_count
-  claim every clause in 0..clause_count { is_earliest(result.placements[clause], clause, mentions) }
+  claim every clause in 0..clause_count {
+    is_earliest(result.placements[clause], clause, :counts, mentions)
+  }
+
+  claim result.passed_over.size == clause_count
+  claim every clause in 0..clause_count {
+    is_earliest(result.passed_over[clause], clause, :not_a_heading, mentions)
+  }
+
   claim result.is_pass()
     == (is_complete_and_increasing(result.placements) and (old forbidden).is_empty())
   claim result.forbidden == old forbidden
 
-  // The missing clauses are exactly those that the draft never mentions.
+  // The missing clauses are exactly those with no mention that counts.
   claim every clause in 0..clause_count {
-    result.missing.has(clause) == (every mention in mentions { mention.clause != clause })
+    result.missing.has(clause)
+      == (every mention in mentions { not is_of(mention, clause, :counts) })
   }
 
-  // A lawyer is never handed a draft that mentions a clause before the one that it should follow.
+  // A lawyer is never handed a draft that has a clause before the one that it should follow.
   claim if result.is_pass() {
     every later in mentions {
-      if later.clause > 0 {
+      if later.clause > 0 and later.standing is :counts {
         any earlier in mentions {
-          earlier.clause == later.clause - 1 and earlier.span.start < later.span.start
+          is_of(earlier, later.clause - 1, :counts) and earlier.span.start < later.span.start
         }
       }
     }
   }
 
-  placements = place(clause_count, mentions)
+  placements = earliest(clause_count, mentions, :counts)
+  passed_over = earliest(clause_count, mentions, :not_a_heading)
   missing = find_missing(placements)
   violations = find_violations(placements)
   prove every later in mentions {
-    if later.clause > 0 and is_complete_and_increasing(placements) {
+    if later.clause > 0 and later.standing is :counts and is_complete_and_increasing(placements) {
       any earlier in mentions {
-        earlier.clause == later.clause - 1 and earlier.span.start < later.span.start
+        is_of(earlier, later.clause - 1, :counts) and earlier.span.start < later.span.start
       }
     }
   } by {
-    prove is_earliest(placements[later.clause], later.clause, mentions)
+    prove is_earliest(placements[later.clause], later.clause, :counts, mentions)
   }
 
-  Findings { placements, missing, violations, forbidden }
+  Findings { placements, passed_over, missing, violations, forbidden }
 }

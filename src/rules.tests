@@ -3,7 +3,7 @@ fn at(start: Size) -> Span { Span { start, end: start + 1 } }
 fn mention(clause: Size, start: Size) -> Mention { Mention { clause, span: at(start) } }
 
 test "a clause is placed at its earliest mention, in whatever order they come" {
-  expect place(3, [mention(0, 9), mention(2, 4), mention(0, 2), mention(0, 5)])
+  expect earliest(3, [mention(0, 9), mention(2, 4), mention(0, 2), mention(0, 5)], :counts)
     == [at(2), none, at(4)]
 }
 
@@ -48,4 +48,16 @@ test "problems of each kind are found together" {
   expect findings.missing == [1]
   expect findings.violations == [Violation { clause: 2, should_follow: 0 }]
   expect findings.problem_count() == 3
+}
+
+test "a mention that doesn't count places nothing, and hides nothing" {
+  passing = [mention(1, 1), mention(2, 4), mention(2, 3)].map(found => Mention {
+    ..found,
+    standing: :not_a_heading,
+  })
+
+  findings = judge(3, passing + [mention(0, 2), mention(1, 5)], [])
+  expect findings.placements == [at(2), at(5), none]
+  expect findings.passed_over[2] == at(3)
+  expect findings.problem_count() == 1
 }
