@@ -3,15 +3,16 @@
 import ./folding { Folded }
 import ./headings { Layout }
 import ./policy { Form, Policy }
-import ./rules { Findings, Forbidden, Mention, Span, Standing }
+import ./rules { Body, Findings, Forbidden, Mention, Span, Standing }
 import ./search { Hit, Index }
 
-// What it means to find a phrase. Each case holds an index into one of the policy's lists.
-type Role = clause(Size, Form) | forbidden(Size)
+// What it means to find a phrase. A Size is an index into one of the policy's lists.
+type Role = body_opener | clause(Size, Form) | forbidden(Size)
 
 // Whether the policy gives this role to a phrase with this key.
 spec fn has_role(policy: Policy, key: Str, role: Role) -> Bool {
   match role {
+    :body_opener => any phrase in policy.body_openers { phrase.key == key }
     :clause(clause, form) => clause < policy.clauses.size
       and (any phrase in policy.clauses[clause].phrases {
         phrase.form == form and phrase.key == key
@@ -40,6 +41,7 @@ spec fn are_roles_of(policy: Policy, roles: Map<Text, List<Role>>) -> Bool {
   (every key, listed in roles {
     has_no_repeat(listed) and (every role in listed { has_role(policy, key, role) })
   })
+    and (every phrase in policy.body_openers { lists(roles, phrase.key, :body_opener) })
     and (every clause in 0..policy.clauses.size {
       every phrase in policy.clauses[clause].phrases {
         lists(roles, phrase.key, :clause(clause, phrase.form))
@@ -61,6 +63,10 @@ fn roles_by_key(policy: Policy) -> Map<Text, List<Role>> {
   claim every key, _ in result { not key.is_empty() }
 
   var roles = Map<Text, List<Role>>()
+  for phrase in policy.body_openers {
+    roles.get_or_insert(phrase.key, []).push_unique(:body_opener)
+  }
+
   for index, clause in policy.clauses {
     for phrase in clause.phrases {
       roles.get_or_insert(phrase.key, []).push_unique(:clause(index, phrase.form))
@@ -88,6 +94,7 @@ data Sighting { role: Role, span: Span }
 // Whether `span` holds a phrase that has this role.
 spec fn is_at(policy: Policy, text: Str, role: Role, span: Span) -> Bool {
   match role {
+    :body_opener => any phrase in policy.body_openers { holds(text, span, phrase.key) }
     :clause(clause, form) => clause < policy.clauses.size
       and (any phrase in policy.clauses[clause].phrases {
         phrase.form == form and holds(text, span, phrase.key)
@@ -167,18 +174,37 @@ fn Checker.find_phrases(self, text: Str) -> List<Sighting> {
   sightings
 }
 
+// Returns where the body's first opener stands as whole words. Of two that start together, it's
+// the shorter.
+fn first_opener(sightings: [Sighting], draft: Folded) -> Span? {
+  claim if result is some(span) {
+    sightings.has(Sighting { role: :body_opener, span }) and draft.is_whole_words(span)
+  }
+
+  claim every found in sightings {
+    if found.role is :body_opener and draft.is_whole_words(found.span) {
+      result is some(first) and (first.start, first.end) <= (found.span.start, found.span.end)
+    }
+  }
+
+  sightings
+    .filter(found => found.role is :body_opener and draft.is_whole_words(found.span))
+    .min_by(found => (found.span.start, found.span.end))?.span
+}
+
 // The standing of a phrase of this form, if it's at `span`.
-spec fn standing_at(draft: Folded, form: Form, span: Span) -> Standing {
+spec fn standing_at(draft: Folded, body: Body, form: Form, span: Span) -> Standing {
+  if span.start < body.start() { return :before_body }
   if form is :plain or Layout(draft).is_heading(span) { :counts } else { :not_a_heading }
 }
 
 // Whether one of the clause's phrases is at the mention's span, as whole words and with its
 // standing.
-spec fn is_mention(policy: Policy, draft: Folded, mention: Mention) -> Bool {
+spec fn is_mention(policy: Policy, draft: Folded, body: Body, mention: Mention) -> Bool {
   any form: Form {
     is_at(policy, draft.text, :clause(mention.clause, form), mention.span)
       and draft.is_whole_words(mention.span)
-      and mention.standing == standing_at(draft, form, mention.span)
+      and mention.standing == standing_at(draft, body, form, mention.span)
   }
 }
 
@@ -186,27 +212,28 @@ spec fn is_mention(policy: Policy, draft: Folded, mention: Mention) -> Bool {
 spec fn is_first(
   policy: Policy,
   draft: Folded,
+  body: Body,
   clause: Size,
   standing: Standing,
   first: Span?,
 ) -> Bool {
   (if first is some(span) {
-    is_mention(policy, draft, Mention { clause, span, standing })
+    is_mention(policy, draft, body, Mention { clause, span, standing })
   })
     and (every span: Span {
-      if is_mention(policy, draft, Mention { clause, span, standing }) {
+      if is_mention(policy, draft, body, Mention { clause, span, standing }) {
         first is some(found) and found.start <= span.start
       }
     })
 }
 
 // Returns the mentions of clauses, which have to be whole words.
-fn mentions_among(sightings: [Sighting], draft: Folded) -> List<Mention> {
+fn mentions_among(sightings: [Sighting], draft: Folded, body: Body) -> List<Mention> {
   claim every mention in result {
     any form: Form {
       sightings.has(Sighting { role: :clause(mention.clause, form), span: mention.span })
         and draft.is_whole_words(mention.span)
-        and mention.standing == standing_at(draft, form, mention.span)
+        and mention.standing == standing_at(draft, body, form, mention.span)
     }
   }
 
@@ -215,7 +242,7 @@ fn mentions_among(sightings: [Sighting], draft: Folded) -> List<Mention> {
       result.has(Mention {
         clause,
         span: found.span,
-        standing: standing_at(draft, form, found.span),
+        standing: standing_at(draft, body, form, found.span),
       })
     }
   }
@@ -230,12 +257,15 @@ fn mentions_among(sightings: [Sighting], draft: Folded) -> List<Mention> {
   var mentions = List<Mention>()
   for Sighting { role, span } in sightings {
     if role is :clause(clause, form) and draft.is_whole_words(span) {
-      has_form = form is :plain or (layout is some(lines) and lines.is_heading(span))
-      mentions.push(Mention {
-        clause,
-        span,
-        standing: if has_form { :counts } else { :not_a_heading },
-      })
+      standing: Standing = if span.start < body.start() {
+        :before_body
+      } else if form is :plain or (layout is some(lines) and lines.is_heading(span)) {
+        :counts
+      } else {
+        :not_a_heading
+      }
+
+      mentions.push(Mention { clause, span, standing })
     }
   }
 
@@ -279,15 +309,32 @@ spec fn is_in_order(forbidden: [Forbidden]) -> Bool {
 
 // The spans in the result are in `draft.text`.
 pub fn Checker.check(self, draft: Folded) -> Findings {
+  // The body starts after the first of its openers that stands as whole words, if there is one.
+  claim (result.body is :unmarked) == @policy.body_openers.is_empty()
+  claim if result.body is :after(span) {
+    is_at(@policy, draft.text, :body_opener, span) and draft.is_whole_words(span)
+  }
+
+  claim every span: Span {
+    if is_at(@policy, draft.text, :body_opener, span) and draft.is_whole_words(span) {
+      result.body is :after(first) and (first.start, first.end) <= (span.start, span.end)
+    }
+  }
+
   // A clause is placed at the first of its phrases that counts, if there is one.
   claim result.placements.size == @policy.clauses.size
   claim every clause in 0..@policy.clauses.size {
-    is_first(@policy, draft, clause, :counts, result.placements[clause])
+    is_first(@policy, draft, result.body, clause, :counts, result.placements[clause])
   }
 
+  // The mention that's shown is the first in the body, or else the first before it.
   claim result.passed_over.size == @policy.clauses.size
   claim every clause in 0..@policy.clauses.size {
-    is_first(@policy, draft, clause, :not_a_heading, result.passed_over[clause])
+    if is_first(@policy, draft, result.body, clause, :not_a_heading, none) {
+      is_first(@policy, draft, result.body, clause, :before_body, result.passed_over[clause])
+    } else {
+      is_first(@policy, draft, result.body, clause, :not_a_heading, result.passed_over[clause])
+    }
   }
 
   // The forbidden phrases are listed wherever they occur and nowhere else, once, and in order.
@@ -297,7 +344,9 @@ pub fn Checker.check(self, draft: Folded) -> Findings {
 
   claim has_no_repeat(result.forbidden) and is_in_order(result.forbidden)
   claim result.is_pass()
-    == (rules.is_complete_and_increasing(result.placements) and result.forbidden.is_empty())
+    == (result.body is not :opener_missing
+      and rules.is_complete_and_increasing(result.placements)
+      and result.forbidden.is_empty())
 
   // A lawyer is never handed a draft that has a forbidden phrase, or no sign of a required clause.
   claim if result.is_pass() {
@@ -322,5 +371,11 @@ pub fn Checker.check(self, draft: Folded) -> Findings {
     }
   }
 
-  rules.judge(@policy.clauses.size, mentions_among(sightings, draft), forbidden_among(sightings))
+  body: Body = match first_opener(sightings, draft) {
+    some(span) => :after(span)
+    none => if @policy.body_openers.is_empty() { :unmarked } else { :opener_missing }
+  }
+
+  mentions = mentions_among(sightings, draft, body)
+  rules.judge(@policy.clauses.size, mentions, forbidden_among(sightings), body)
 }

@@ -11,8 +11,7 @@ data Checked {
 }
 
 fn check_draft(template: Str, forbidden: Str, text: Str) -> Checked {
-  clauses = policy.parse_template(template)
-  checker = Checker(Policy { clauses, forbidden: policy.parse_forbidden(forbidden) })
+  checker = Checker(Policy(policy.parse_template(template), policy.parse_forbidden(forbidden)))
   draft = folding.fold(text)
   findings = checker.check(draft)
   Checked {
@@ -286,4 +285,21 @@ test "only a dot that touches a digit on each side makes one number of two" {
 
   expect_parts("2", ".", "Term", true)
   expect_parts("Term", ".", "2", true)
+}
+
+test "the body begins where the earliest opener ends, or the shorter of two that start together" {
+  clause = "A\n- b"
+  expect starts(check_draft("> a b\n> a\n{clause}", "", "b a b b")) == [4]
+  expect starts(check_draft("> c\n> a c b\n{clause}", "", "a c b b")) == [6]
+  expect starts(check_draft("> a\n{clause}", "", "ab b a b")) == [7]
+  expect starts(check_draft("> a:\n{clause}", "", "a:b")) == [2]
+}
+
+test "a phrase that starts before the body doesn't count, even if it ends in it" {
+  expect check_draft("> is agreed\nA\n- agreed that", "", "It is agreed that").missing == [0]
+  expect check_draft("> Term\nA\n= Term", "", "Term").missing == [0]
+}
+
+test "the start of the body doesn't begin a line" {
+  expect check_draft("> Agreed:\nA\n= Term", "", "Agreed: 1. Term").missing == [0]
 }

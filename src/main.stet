@@ -66,9 +66,9 @@ fn read_list<T: Owned>(file: cli.File, parse: fn(Str) -> T fails policy.Invalid)
 }
 
 fn load_checker(options: Options) -> Checker {
-  clauses = read_list(options.template, policy.parse_template)
+  template = read_list(options.template, policy.parse_template)
   forbidden = read_list(options.forbidden, policy.parse_forbidden)
-  Checker(Policy { clauses, forbidden }) catch checker.TooManyPhrases(_) {
+  Checker(Policy(template, forbidden)) catch checker.TooManyPhrases(_) {
     fail BadPolicy { message: "the phrases are too many, or too long, to search for" }
   }
 }

@@ -411,7 +411,7 @@ test "neither a contents page nor a mention puts a heading out of order" with sc
 test "a divider of equals signs, or a heading in the forbidden list, is refused" with scenarios {
   with_tool(() => {
     expect check_texts("Term\n- Term\n=== Money ===\n- Fees\n", "", "Term\nFees\n") == refusal(
-      "template: line 3: a phrase after = can't begin with another, and a divider has to begin with #"
+      "template: line 3: a phrase after = or > can't begin with either, and a divider has to begin with #"
     )
     expect check_texts("Term\n= Term\n", "- in perpetuity\n= Exclusivity\n", "Term\n")
       == refusal("forbidden: line 2: expected a line of the form \"- PHRASE\"")
@@ -472,5 +472,74 @@ test "a missing clause shows its first mention, if it has one in whole words" wi
       """)
     expect check_texts("A\n= Term of use\n= Term\n", "", "The term of use").stdout
       .ends_with("mentioned on line 1: \"The «term» of use\"\n")
+  })
+}
+
+const with_openers = """
+  > It is agreed
+  # > Whereas
+  > Now, therefore
+
+  Term
+  = Term
+  # = Duration
+  - This lasts
+  Fees
+  = Fees
+  Liability
+  - Liability Cap
+
+  """
+
+test "before the body no clause counts, but a forbidden phrase does" with scenarios {
+  with_tool(() => {
+    (listed, forbidden) = ("1. Term\n2. Fees\n3. Liability Cap\n", "- unlimited liability\n")
+    sound = "{listed}NOW, THEREFORE, this lasts a year.\n2. Fees\n3. Liability Cap\n"
+      + "It is agreed that this is all.\n"
+    expect check_texts(with_openers, forbidden, sound) == CommandResult { stdout: "draft: PASS\n" }
+
+    cut =
+      "{listed}Whereas it has unlimited liability,\nIT IS AGREED:\n1. Term\nThe fees are waived.\n"
+    expect check_texts(with_openers, forbidden, cut) == failure("""
+      draft: FAIL, 3 problems
+        missing: "Fees"
+          looked for heading "Fees"
+          mentioned on line 7: "The «fees» are waived."
+        missing: "Liability"
+          looked for "Liability Cap"
+          mentioned on line 3: "3. «Liability Cap»"
+        forbidden: "unlimited liability"
+          line 4: "Whereas it has «unlimited liability»,"
+      """)
+  })
+}
+
+test "if nothing opens the body, that's the first problem, and all the draft is read"
+    with scenarios {
+  with_tool(() => {
+    expect check_texts(with_openers, "", "1. Term\n2. Fees\n3. Liability Cap\n") == failure("""
+      draft: FAIL, 1 problem
+        missing: the start of the body
+          looked for "It is agreed" or "Now, therefore"
+      """)
+    expect check_texts(with_openers, "", "A permit is agreed.\n1. Fees\n2. Term\n") == failure("""
+      draft: FAIL, 3 problems
+        missing: the start of the body
+          looked for "It is agreed" or "Now, therefore"
+        missing: "Liability"
+          looked for "Liability Cap"
+        out of order: "Fees" should follow "Term"
+          line 2: "1. «Fees»"
+          line 3: "2. «Term»"
+      """)
+  })
+}
+
+test "the start of the body can't be marked after a clause's name" with scenarios {
+  with_tool(() => {
+    expect check_texts("Term\n- Term\n> It is agreed\n- Fees\n", "", "It is agreed\nTerm\nFees\n")
+      == refusal(
+        "template: line 3: a line of the form \"> PHRASE\" has to come before the first clause's name"
+      )
   })
 }

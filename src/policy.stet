@@ -17,13 +17,20 @@ pub type Phrase {
 
 pub data Clause { name: Text, phrases: List<Phrase> }
 
-pub data Policy { clauses: List<Clause>, forbidden: List<Phrase> }
+// A draft's body begins after the first of the `body_openers` that it has.
+pub data Template { body_openers: List<Phrase>, clauses: List<Clause> }
+
+pub data Policy { body_openers: List<Phrase>, clauses: List<Clause>, forbidden: List<Phrase> }
+
+pub fn Policy.new(take template: Template, take forbidden: List<Phrase>) -> Policy {
+  Policy { body_openers: template.body_openers, clauses: template.clauses, forbidden }
+}
 
 pub table Mistake       | message: LogLine {
   empty_phrase          | "there is no phrase after the dash"
-  bare_sign             | "there is no phrase after the ="
-  second_sign           | "a phrase after = can't begin with another, and a divider has to begin with #"
-  hidden_sign           | "there is an invisible character before the =, so retype this line"
+  bare_sign             | "there is no phrase after the = or >"
+  second_sign           | "a phrase after = or > can't begin with either, and a divider has to begin with #"
+  hidden_sign           | "there is an invisible character before the = or >, so retype this line"
   second_dash           | "a phrase can't begin with a dash, and a divider has to begin with #"
   last_dash             | "a phrase can't end with a dash, so remove it or add the rest of the phrase"
   quoted_phrase         | "a phrase can't both begin and end with a quotation mark, so remove them"
@@ -31,6 +38,7 @@ pub table Mistake       | message: LogLine {
   comment_among_phrases | "if this is a clause's name, remove the #, and if it's a comment, move it above the clause's phrases"
   soft_break            | "there is a soft line break or a page break in this line, so retype it"
   phrase_before_clause  | "a phrase comes before any clause's name"
+  late_body_opener      | "a line of the form \"> PHRASE\" has to come before the first clause's name"
   clause_without_phrase | "this clause needs a line of the form \"- PHRASE\" below it"
   repeated_clause       | "an earlier clause has the same name"
   no_clauses            | "the template lists no clauses"
@@ -40,7 +48,7 @@ pub table Mistake       | message: LogLine {
 // `line` is none if the mistake is in the file as a whole.
 pub data Invalid { line: Int?, mistake: Mistake }
 
-type Content = name(Text) | phrase(Phrase)
+type Content = name(Text) | phrase(Phrase) | body_opener(Phrase)
 
 type Entry {
   line: Int,
@@ -59,6 +67,7 @@ const quotation_marks = ascii_set("'\"")  // as they are in a key
 table Marker | text: Str {
   dash       | "-"
   heading    | "="
+  body       | ">"
 }
 
 // Returns a line's marker, and the wording after it.
@@ -67,7 +76,7 @@ fn split_marker(line: Str) -> (Marker, Str)? {
   (marker, line[marker.text.size..])
 }
 
-fn begins_with_sign(key: Str) -> Bool { key.starts_with("=") }
+fn begins_with_sign(key: Str) -> Bool { key.starts_with("=") or key.starts_with(">") }
 
 // Returns why what follows a marker is no phrase at all, as in a divider.
 fn lack_of_phrase(marker: Marker, key: Str) -> Mistake? {
@@ -116,7 +125,8 @@ fn read_entries(text: Str) -> List<Entry> {
       if slip_in(marker, wording, key) is some(mistake) { fail Invalid { line, mistake } }
       form: Form = if marker is :heading { :heading } else { :plain }
       phrase = Phrase { wording: unicode.trim(wording), key, form }
-      entries.push(Entry { line, content: :phrase(phrase), comment_line: comment_line.take() })
+      content: Content = if marker is :body { :body_opener(phrase) } else { :phrase(phrase) }
+      entries.push(Entry { line, content, comment_line: comment_line.take() })
     } else {
       entries.push(Entry { line, content: :name(trimmed), comment_line: comment_line.take() })
     }
@@ -125,21 +135,25 @@ fn read_entries(text: Str) -> List<Entry> {
   entries
 }
 
-pub fn parse_template(text: Str) -> List<Clause> {
+pub fn parse_template(text: Str) -> Template {
   // A template that asks for nothing would pass any draft.
-  claim if succeeds { not result.is_empty() }
+  claim if succeeds { not result.clauses.is_empty() }
 
   entries = read_entries(text)
-  var clauses = List<Clause>(), names = Set<Text>()
+  var body_openers = List<Phrase>(), clauses = List<Clause>(), names = Set<Text>()
   for index, entry in entries {
     line = entry.line
     match entry.content {
+      :body_opener(phrase) => {
+        if not clauses.is_empty() { fail Invalid { line, mistake: :late_body_opener } }
+        body_openers.push(phrase)
+      }
       :name(name) => {
         key = folding.key_of_name(name)
         if begins_with_sign(key) { fail Invalid { line, mistake: :hidden_sign } }
         if not names.add(key) { fail Invalid { line, mistake: :repeated_clause } }
 
-        if entries.get(index + 1)?.content is not some(:phrase(_)) {
+        if entries.get(index + 1)?.content is none | some(:name(_)) {
           fail Invalid { line, mistake: :clause_without_phrase }
         }
 
@@ -159,7 +173,7 @@ pub fn parse_template(text: Str) -> List<Clause> {
   }
 
   if clauses.is_empty() { fail Invalid { line: none, mistake: :no_clauses } }
-  clauses
+  Template { body_openers, clauses }
 }
 
 // A phrase that's listed twice is kept once, so that each occurrence is one problem.

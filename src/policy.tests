@@ -1,8 +1,9 @@
 import ./model
 
 test "a template lists clauses, each with its phrases" {
-  clauses =
-    parse_template("\u{feff}# Ours\r\nTerm\r\n- Term\r\n  -  In  FORCE \r\n\r\nLaw\r-#9 Law")
+  clauses = parse_template(
+    "\u{feff}# Ours\r\nTerm\r\n- Term\r\n  -  In  FORCE \r\n\r\nLaw\r-#9 Law"
+  ).clauses
   expect clauses.map(clause => clause.name) == ["Term", "Law"]
   expect clauses[0].phrases
     == [Phrase { wording: "Term", key: "term" }, Phrase { wording: "In  FORCE", key: "in force" }]
@@ -26,7 +27,7 @@ test "the forbidden list keeps one of each phrase, and may be empty" {
 }
 
 test "a dash tells two clauses' names apart, though it doesn't tell two phrases apart" {
-  expect parse_template("Re-lease\n- a\nRelease\n- b").size == 2
+  expect parse_template("Re-lease\n- a\nRelease\n- b").clauses.size == 2
   expect parse_template("Re-lease\n- a\nRE – LEASE\n- b") fails Invalid {
     line: 3,
     mistake: :repeated_clause,
@@ -40,8 +41,8 @@ test "a template isn't taken for a forbidden list" {
 }
 
 test "whatever follows a clause, it's refused or every clause has a phrase" (rest: Text) {
-  clauses = parse_template("Term\n- term\n{rest}") catch _ { return }
-  expect clauses.all(clause => not clause.phrases.is_empty())
+  template = parse_template("Term\n- term\n{rest}") catch _ { return }
+  expect template.clauses.all(clause => not clause.phrases.is_empty())
 }
 
 // Ways to lay a list out, none of which may change what it says.
@@ -94,7 +95,7 @@ test "however a template is laid out, each clause keeps its phrases" (
   if template.is_empty() {
     expect parse_template(text) fails Invalid { line: none, mistake: :no_clauses }
   } else {
-    expect parse_template(text) == expected
+    expect parse_template(text).clauses == expected
   }
 }
 
@@ -185,10 +186,14 @@ test "a slip anywhere in either list is refused, with its line" (
   line = lines.split(start).size
   text = start + written(below)
   expect refused_line(() => parse_forbidden(text).size) == line
-  expect refused_line(() => parse_template("Term\n{text}").size) == line + 1
+  expect refused_line(() => parse_template("Term\n{text}").clauses.size) == line + 1
 
   heading = "Term\n- a\n" + written(above) + slip.line(listed, "=") + written(below)
-  expect refused_line(() => parse_template(heading).size) == line + 1
+  expect refused_line(() => parse_template(heading).clauses.size) == line + 1
+
+  opener = "> a\n" + slip.line(listed, ">")
+  expect refused_line(() => parse_template("{opener}Term\n- a").clauses.size)
+    == lines.split(opener).size
 }
 
 test "a soft break at either end of a line is only a margin" {
@@ -204,7 +209,7 @@ test "a phrase may have a quotation mark at one end, or a # that follows no whit
   }
 }
 
-table Comment  | text: Str    | is_phrase: Bool = false {
+table Comment  | text: Str     | is_phrase: Bool = false {
   name         | "# Insurance"
   heading      | "## Insurance"
   tight        | "#Insurance"
@@ -212,12 +217,14 @@ table Comment  | text: Str    | is_phrase: Bool = false {
   lone_dash    | "# -"
   divider      | "# -----"
   ruled_name   | "# -- Insurance --"
-  phrase       | "# - Part 1" | true
-  tight_phrase | "#-Part 1"   | true
+  phrase       | "# - Part 1"  | true
+  tight_phrase | "#-Part 1"    | true
   lone_sign    | "# ="
   double_rule  | "# ====="
   signed_name  | "# === Insurance ==="
-  old_heading  | "# = Part 1" | true
+  old_opener   | "# > Whereas" | true
+  arrow        | "# => Insurance"
+  old_heading  | "# = Part 1"  | true
 }
 
 type Gap = List<(Layout, Comment)> where it.size <= 2
@@ -240,7 +247,7 @@ test "a comment may stand anywhere but between two phrases of a clause, unless i
   }
 
   text = "{start}- b\n{comments(between_clauses)}B\n- c\n{comments(bottom)}"
-  expect refused_line(() => parse_template(text).size) == refused
+  expect refused_line(() => parse_template(text).clauses.size) == refused
   if refused is none {
     expect parse_template(text) == parse_template("A\n- a\n- b\nB\n- c")
   }
@@ -249,7 +256,7 @@ test "a comment may stand anywhere but between two phrases of a clause, unless i
 }
 
 test "a clause may mix headings with other phrases" {
-  expect parse_template("Term\n= Term\n# = Duration\n- Term\n  =In force")[0].phrases == [
+  expect parse_template("Term\n= Term\n# = Duration\n- Term\n  =In force").clauses[0].phrases == [
     Phrase { wording: "Term", key: "term", form: :heading },
     Phrase { wording: "Term", key: "term" },
     Phrase { wording: "In force", key: "in force", form: :heading },
@@ -261,7 +268,9 @@ test "a slip in a heading's line is refused, with its line" {
     ("=", :bare_sign),
     ("=== Money ===", :second_sign),
     ("= \u{200b}= Money", :second_sign),
+    ("=> Money", :second_sign),
     ("\u{200b}= Money", :hidden_sign),
+    ("\u{200b}> Money", :hidden_sign),
     ("# Money\n= Money", :comment_among_phrases),
   ]
 
@@ -275,4 +284,19 @@ test "a slip in a heading's line is refused, with its line" {
 
 test "a phrase after a dash may begin with a sign" {
   expect parse_forbidden("- = 0\n- > 5 days").map(phrase => phrase.wording) == ["= 0", "> 5 days"]
+}
+
+test "any number of phrases may open the body, before the first clause's name" {
+  template = parse_template("# Top\n> It is agreed\n# Older drafts\n >Whereas\nTerm\n- Term")
+  expect template.body_openers.map(phrase => phrase.wording) == ["It is agreed", "Whereas"]
+  expect template.clauses == parse_template("Term\n- Term").clauses
+
+  expect parse_template("A\n> a\n- a") fails Invalid { line: 2, mistake: :late_body_opener }
+  expect parse_template("A\n- a\n> a") fails Invalid { line: 3, mistake: :late_body_opener }
+  expect parse_template("> a\n- a") fails Invalid { line: 2, mistake: :phrase_before_clause }
+  expect parse_template("> a") fails Invalid { line: none, mistake: :no_clauses }
+  expect parse_template(">\nA\n- a") fails Invalid { line: 1, mistake: :bare_sign }
+  expect parse_template(">> a\nA\n- a") fails Invalid { line: 1, mistake: :second_sign }
+  expect parse_template(">= a\nA\n- a") fails Invalid { line: 1, mistake: :second_sign }
+  expect parse_forbidden("> a") fails Invalid { line: 1, mistake: :not_a_phrase }
 }

@@ -23,27 +23,35 @@ pub fn describe(name: Str, folded: Folded, policy: Policy, findings: Findings) -
   report
 }
 
-// Returns one entry for each finding: the missing clauses, the violations and then the phrases.
+// Returns one entry for each finding: a missing start of the body, the missing clauses, the
+// violations and then the phrases.
 fn describe_problems(folded: Folded, policy: Policy, findings: Findings) -> List<Text> {
-  claim result.size == findings.missing.size + findings.violations.size + findings.forbidden.size
+  spec for_body = if findings.body is :opener_missing { 1 } else { 0 }
+  claim if findings.body is :opener_missing { result[0] == describe_missing_body(policy) }
+  claim result.size
+    == for_body + findings.missing.size + findings.violations.size + findings.forbidden.size
   claim every i, clause in findings.missing {
-    result[i]
+    result[for_body + i]
       == describe_missing(Draft(folded), policy.clauses[clause], findings.passed_over[clause])
   }
 
   claim every i, violation in findings.violations {
-    result[findings.missing.size + i]
+    result[for_body + findings.missing.size + i]
       == describe_violation(Draft(folded), policy.clauses, findings.placements, violation)
   }
 
   claim every i, found in findings.forbidden {
-    result[findings.missing.size + findings.violations.size + i]
+    result[for_body + findings.missing.size + findings.violations.size + i]
       == describe_forbidden(Draft(folded), policy.forbidden, found)
   }
 
   draft = Draft(folded)
-  var entries = findings.missing.map(
-    clause => describe_missing(draft, policy.clauses[clause], findings.passed_over[clause])
+  var entries = List<Text>()
+  if findings.body is :opener_missing { entries.push(describe_missing_body(policy)) }
+  entries.append(
+    findings.missing.map(
+      clause => describe_missing(draft, policy.clauses[clause], findings.passed_over[clause])
+    )
   )
   entries.append(
     findings.violations.map(
@@ -87,6 +95,10 @@ fn looked_for(phrases: [Phrase]) -> Text {
   })
 
   "    looked for {wordings.join(" or ")}\n"
+}
+
+fn describe_missing_body(policy: Policy) -> Text {
+  "  missing: the start of the body\n{looked_for(policy.body_openers)}"
 }
 
 fn describe_missing(draft: Draft, clause: Clause, mention: Span?) -> Text {

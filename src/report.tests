@@ -1,12 +1,10 @@
 import ./checker { Checker }
 
 fn report_on(draft: Str, name: Str = "draft") -> Text {
-  firm = Policy {
-    clauses: policy.parse_template(
-      "Term\n- Term\n- In force\nFees\n- Fees\n- Term fees\nLaw\n- Law"
-    ),
-    forbidden: policy.parse_forbidden("- Unlimited fees"),
-  }
+  firm = Policy(
+    policy.parse_template("Term\n- Term\n- In force\nFees\n- Fees\n- Term fees\nLaw\n- Law"),
+    policy.parse_forbidden("- Unlimited fees"),
+  )
 
   folded = folding.fold(draft)
   describe(name, folded, firm, Checker(firm).check(folded))

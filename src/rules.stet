@@ -5,7 +5,14 @@
 pub data Span { start: Size, end: Size }
 
 // Whether a mention can place its clause, and if not, why.
-pub type Standing = counts | not_a_heading
+pub type Standing = counts | not_a_heading | before_body
+
+// The body is the whole draft, unless it starts after a phrase that opens it.
+pub type Body = unmarked | opener_missing | after(Span)
+
+pub fn Body.start(self) -> Size {
+  if self is :after(opener) { opener.end } else { 0 }
+}
 
 // An occurrence of one of a clause's accepted phrases.
 pub data Mention { clause: Size, span: Span, standing: Standing = :counts }
@@ -18,8 +25,10 @@ pub data Forbidden { phrase: Size, span: Span }
 
 // Only `judge` makes these, so whoever gets one can rely on its claims.
 pub type Findings {
+  pub readonly body: Body,
   pub readonly placements: List<Span?>,
-  // For each clause, the first mention that didn't count. It's shown if the clause is missing.
+  // For each clause, the first mention in the body that didn't count, or else the first before
+  // the body. It's shown if the clause is missing.
   pub readonly passed_over: List<Span?>,
   pub readonly missing: List<Size>,
   pub readonly violations: List<Violation>,
@@ -64,7 +73,12 @@ pub type Findings {
     not @missing.has(found.clause) and not @missing.has(found.should_follow)
   }
 
-pub fn Findings.problem_count(self) -> Int { @missing.size + @violations.size + @forbidden.size }
+pub fn Findings.problem_count(self) -> Int {
+  (if @body is :opener_missing { 1 } else { 0 })
+    + @missing.size
+    + @violations.size
+    + @forbidden.size
+}
 
 pub fn Findings.is_pass(self) -> Bool { @problem_count() == 0 }
 
@@ -196,7 +210,12 @@ pub spec fn is_complete_and_increasing(placements: [Span?]) -> Bool {
     })
 }
 
-pub fn judge(clause_count: Size, mentions: [Mention], take forbidden: List<Forbidden>) -> Findings {
+pub fn judge(
+  clause_count: Size,
+  mentions: [Mention],
+  take forbidden: List<Forbidden>,
+  body: Body = :unmarked,
+) -> Findings {
   require every mention in mentions { mention.clause < clause_count }
   claim result.placements.size == clause_count
   claim every clause in 0..clause_count {
@@ -205,12 +224,18 @@ pub fn judge(clause_count: Size, mentions: [Mention], take forbidden: List<Forbi
 
   claim result.passed_over.size == clause_count
   claim every clause in 0..clause_count {
-    is_earliest(result.passed_over[clause], clause, :not_a_heading, mentions)
+    if is_earliest(none, clause, :not_a_heading, mentions) {
+      is_earliest(result.passed_over[clause], clause, :before_body, mentions)
+    } else {
+      is_earliest(result.passed_over[clause], clause, :not_a_heading, mentions)
+    }
   }
 
   claim result.is_pass()
-    == (is_complete_and_increasing(result.placements) and (old forbidden).is_empty())
-  claim result.forbidden == old forbidden
+    == (body is not :opener_missing
+      and is_complete_and_increasing(result.placements)
+      and (old forbidden).is_empty())
+  claim result.forbidden == old forbidden and result.body == body
 
   // The missing clauses are exactly those with no mention that counts.
   claim every clause in 0..clause_count {
@@ -230,7 +255,9 @@ pub fn judge(clause_count: Size, mentions: [Mention], take forbidden: List<Forbi
   }
 
   placements = earliest(clause_count, mentions, :counts)
-  passed_over = earliest(clause_count, mentions, :not_a_heading)
+  in_body = earliest(clause_count, mentions, :not_a_heading)
+  before_body = earliest(clause_count, mentions, :before_body)
+  passed_over = List.filled_by(clause_count, clause => in_body[clause] else before_body[clause])
   missing = find_missing(placements)
   violations = find_violations(placements)
   prove every later in mentions {
@@ -243,5 +270,5 @@ pub fn judge(clause_count: Size, mentions: [Mention], take forbidden: List<Forbi
     prove is_earliest(placements[later.clause], later.clause, :counts, mentions)
   }
 
-  Findings { placements, passed_over, missing, violations, forbidden }
+  Findings { body, placements, passed_over, missing, violations, forbidden }
 }
