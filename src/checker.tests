@@ -71,27 +71,24 @@ fn span_of(draft: [model.Piece], found: model.Occurrence) -> Span {
 }
 
 // Returns a draft with a few titles for each clause, since few others would have a heading.
-fn titled(clauses: model.Clauses) -> List<model.Piece> {
-  model.spell(clauses.flat_map(((first, second)) => {
+fn titled(template: model.Template) -> List<model.Piece> {
+  model.spell(template.clauses.flat_map(((first, second)) => {
     [first, second, first].map(accepted => model.Part.title(accepted.wording))
   }))
 }
 
-test "the checker agrees with the model" (clauses: model.Clauses, parts: List<model.Part>) {
+test "the checker agrees with the model" (template: model.Template, parts: List<model.Part>) {
   draft = model.spell(parts)
-  expect_as_model(draft, model.without_headings(clauses))
-  expect_as_model(draft + titled(clauses), clauses)
+  expect_as_model(draft, template.plain())
+  expect_as_model(draft + titled(template), template)
 }
 
-fn expect_as_model(draft: [model.Piece], clauses: model.Clauses) {
-  findings = check_draft(
-    model.template_text(clauses),
-    model.forbidden_text(model.Wording.all),
-    model.draft_text(draft),
-  )
+fn expect_as_model(draft: [model.Piece], template: model.Template) {
+  findings =
+    check_draft(template.text(), model.forbidden_text(model.Wording.all), model.draft_text(draft))
 
   expect findings.placements
-    == model.placements(draft, clauses).map(placed => placed.map(found => span_of(draft, found)))
+    == model.placements(draft, template).map(placed => placed.map(found => span_of(draft, found)))
 
   expect findings.forbidden == model.occurrences(draft, model.Wording.all).map(found => {
     Forbidden { phrase: found.wording, span: span_of(draft, found) }
@@ -187,15 +184,15 @@ fn problems(findings: Checked) -> (List<Size>, List<Violation>, List<Size>) {
 }
 
 test "hyphenating a draft's words never changes its problems" (
-  clauses: model.Clauses,
+  template: model.Template,
   parts: List<model.Part>,
 ) {
   draft = model.spell(parts)
-  expect_same_when_hyphenated(draft, model.without_headings(clauses))
-  expect_same_when_hyphenated(draft + titled(clauses), clauses)
+  expect_same_when_hyphenated(draft, template.plain())
+  expect_same_when_hyphenated(draft + titled(template), template)
 }
 
-fn expect_same_when_hyphenated(draft: [model.Piece], clauses: model.Clauses) {
+fn expect_same_when_hyphenated(draft: [model.Piece], template: model.Template) {
   var hyphenated = ""
   for at, piece in draft {
     hyphenated.add(piece.written)
@@ -204,9 +201,9 @@ fn expect_same_when_hyphenated(draft: [model.Piece], clauses: model.Clauses) {
     }
   }
 
-  (template, forbidden) = (model.template_text(clauses), model.forbidden_text(model.Wording.all))
-  expect problems(check_draft(template, forbidden, hyphenated))
-    == problems(check_draft(template, forbidden, model.draft_text(draft)))
+  (clauses, forbidden) = (template.text(), model.forbidden_text(model.Wording.all))
+  expect problems(check_draft(clauses, forbidden, hyphenated))
+    == problems(check_draft(clauses, forbidden, model.draft_text(draft)))
 }
 
 test "a word may be hyphenated in any script, and after an accent or a vowel sign" {

@@ -122,13 +122,13 @@ fn expect_citation(printed: Str, lead: Str, citation: model.Citation) {
   }
 }
 
-fn expect_report(draft: [model.Piece], clauses: model.Clauses, forbidden: [model.Wording]) {
-  write_file("template", model.template_text(clauses))
+fn expect_report(draft: [model.Piece], template: model.Template, forbidden: [model.Wording]) {
+  write_file("template", template.text())
   write_file("forbidden", model.forbidden_text(forbidden))
   write_file("draft", model.draft_text(draft))
   result = check_files("draft")
 
-  expected = model.report(draft, clauses, forbidden)
+  expected = model.report(draft, template, forbidden)
   printed = result.stdout.lines()
   expect printed.size == expected.size
   for index, line in expected {
@@ -144,25 +144,28 @@ fn expect_report(draft: [model.Piece], clauses: model.Clauses, forbidden: [model
 }
 
 test "the whole report agrees with the model" (
-  clauses: model.Clauses,
+  template: model.Template,
   forbidden: List<model.Wording>,
   parts: List<model.Part>,
 ) with scenarios {
   draft = model.spell(parts)
 
   // Most drafts lack a clause, so this one has them all, and may well pass.
-  complete = model.spell(clauses.flat_map(((first, _)) => [
-    model.Part.wording(first.wording),
-    :piece(:lf),
-  ])) + draft
+  opening = model.spell(template.openers.map(opener => model.Part.title(opener)))
+  complete = opening
+    + model.spell(template.clauses.flat_map(((first, _)) => [
+      model.Part.wording(first.wording),
+      :piece(:lf),
+    ]))
+    + draft
 
   // And most lines are too short to be cut.
   one_line = (draft + complete).filter(piece => not model.ends_line(piece))
   with_tool(() => {
-    for template in [clauses, model.without_headings(clauses)] {
-      expect_report(draft, template, forbidden)
-      expect_report(complete, template, forbidden)
-      expect_report(one_line, template, forbidden)
+    for variant in [template, template.plain()] {
+      expect_report(draft, variant, forbidden)
+      expect_report(complete, variant, forbidden)
+      expect_report(one_line, variant, forbidden)
     }
   })
 }

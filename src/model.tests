@@ -178,15 +178,21 @@ pub fn joined_text(draft: [Piece]) -> Text {
 pub data Accepted { wording: Wording, is_heading: Bool }
 pub type Clauses = List<(Accepted, Accepted)> where 1 <= it.size <= 4
 
-pub fn without_headings(clauses: Clauses) -> Clauses {
-  clauses.map(((first, second)) => {
+pub type Openers = List<Wording> where it.size <= 2
+pub data Template { openers: Openers, clauses: Clauses }
+
+// Returns the template with no `>` line, and with each heading as a plain phrase.
+pub fn Template.plain(self) -> Template {
+  clauses = @clauses.map(((first, second)) => {
     (Accepted { ..first, is_heading: false }, Accepted { ..second, is_heading: false })
   })
+
+  Template { openers: [], clauses }
 }
 
-pub fn template_text(clauses: Clauses) -> Text {
-  var template = ""
-  for index, (first, second) in clauses {
+pub fn Template.text(self) -> Text {
+  var template = @openers.map(opener => "> {opener.written}\n").join("")
+  for index, (first, second) in @clauses {
     template.add("Clause {index}\n")
     for each in [first, second] {
       template.add("{if each.is_heading { "=" } else { "-" }} {each.wording.written}\n")
@@ -368,9 +374,15 @@ fn first_whole(found: [Occurrence]) -> Occurrence? {
   found.filter(each => each.is_whole_words).sorted_by(each => (each.start, each.end)).first()
 }
 
-pub fn placements(draft: [Piece], clauses: Clauses) -> List<Occurrence?> {
-  clauses.map(((first, second)) => {
-    first_whole(occurrences(draft, [first.wording, second.wording]).filter(found => {
+fn in_body(draft: [Piece], template: Template, found: [Occurrence]) -> List<Occurrence> {
+  start = first_whole(occurrences(draft, template.openers))?.end else 0
+  found.filter(each => each.start >= start)
+}
+
+pub fn placements(draft: [Piece], template: Template) -> List<Occurrence?> {
+  template.clauses.map(((first, second)) => {
+    all = occurrences(draft, [first.wording, second.wording])
+    first_whole(in_body(draft, template, all).filter(found => {
       not [first, second][found.wording].is_heading or is_heading(draft, found)
     }))
   })
@@ -419,15 +431,22 @@ pub fn squeezed(text: Str) -> Text { text.replace("\u{a0}", " ").words().list().
 pub type ReportLine = exactly(Text) | cites(Citation) | mentions(Citation)
 
 // Returns the lines of the report on a draft that's called "draft".
-pub fn report(draft: [Piece], clauses: Clauses, listed: [Wording]) -> List<ReportLine> {
-  placed = placements(draft, clauses)
+pub fn report(draft: [Piece], template: Template, listed: [Wording]) -> List<ReportLine> {
+  placed = placements(draft, template)
   var lines = List<ReportLine>(), problems = 0
-  for clause, (first, second) in clauses {
+  if not template.openers.is_empty() and first_whole(occurrences(draft, template.openers)) is none {
+    problems += 1
+    lines.push(:exactly("  missing: the start of the body"))
+    lines.push(:exactly("    looked for {template.openers.map(in_quotes).join(" or ")}"))
+  }
+
+  for clause, (first, second) in template.clauses {
     if placed[clause] is not none { continue }
     problems += 1
     lines.push(:exactly("  missing: \"Clause {clause}\""))
     lines.push(:exactly("    looked for {sought(first)} or {sought(second)}"))
-    if first_whole(occurrences(draft, [first.wording, second.wording])) is some(found) {
+    all = occurrences(draft, [first.wording, second.wording])
+    if (first_whole(in_body(draft, template, all)) else first_whole(all)) is some(found) {
       lines.push(:mentions(citation(draft, found)))
     }
   }
