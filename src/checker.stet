@@ -198,35 +198,6 @@ spec fn standing_at(draft: Folded, body: Body, form: Form, span: Span) -> Standi
   if form is :plain or Layout(draft).is_heading(span) { :counts } else { :not_a_heading }
 }
 
-// Whether one of the clause's phrases is at the mention's span, as whole words and with its
-// standing.
-spec fn is_mention(policy: Policy, draft: Folded, body: Body, mention: Mention) -> Bool {
-  any form: Form {
-    is_at(policy, draft.text, :clause(mention.clause, form), mention.span)
-      and draft.is_whole_words(mention.span)
-      and mention.standing == standing_at(draft, body, form, mention.span)
-  }
-}
-
-// Whether `first` is the clause's first mention with this standing, or none if it has no such one.
-spec fn is_first(
-  policy: Policy,
-  draft: Folded,
-  body: Body,
-  clause: Size,
-  standing: Standing,
-  first: Span?,
-) -> Bool {
-  (if first is some(span) {
-    is_mention(policy, draft, body, Mention { clause, span, standing })
-  })
-    and (every span: Span {
-      if is_mention(policy, draft, body, Mention { clause, span, standing }) {
-        first is some(found) and found.start <= span.start
-      }
-    })
-}
-
 // Returns the mentions of clauses, which have to be whole words.
 fn mentions_among(sightings: [Sighting], draft: Folded, body: Body) -> List<Mention> {
   claim every mention in result {
@@ -307,6 +278,11 @@ spec fn is_in_order(forbidden: [Forbidden]) -> Bool {
   }
 }
 
+// Whether `span` holds, as whole words, one of the clause's phrases of this form.
+spec fn is_mention(policy: Policy, draft: Folded, clause: Size, form: Form, span: Span) -> Bool {
+  is_at(policy, draft.text, :clause(clause, form), span) and draft.is_whole_words(span)
+}
+
 // The spans in the result are in `draft.text`.
 pub fn Checker.check(self, draft: Folded) -> Findings {
   // The body starts after the first of its openers that stands as whole words, if there is one.
@@ -324,16 +300,50 @@ pub fn Checker.check(self, draft: Folded) -> Findings {
   // A clause is placed at the first of its phrases that counts, if there is one.
   claim result.placements.size == @policy.clauses.size
   claim every clause in 0..@policy.clauses.size {
-    is_first(@policy, draft, result.body, clause, :counts, result.placements[clause])
+    if result.placements[clause] is some(span) {
+      result.body.start() <= span.start
+        and (is_mention(@policy, draft, clause, :plain, span)
+          or (is_mention(@policy, draft, clause, :heading, span)
+            and Layout(draft).is_heading(span)))
+    }
   }
 
-  // The mention that's shown is the first in the body, or else the first before it.
-  claim result.passed_over.size == @policy.clauses.size
   claim every clause in 0..@policy.clauses.size {
-    if is_first(@policy, draft, result.body, clause, :not_a_heading, none) {
-      is_first(@policy, draft, result.body, clause, :before_body, result.passed_over[clause])
-    } else {
-      is_first(@policy, draft, result.body, clause, :not_a_heading, result.passed_over[clause])
+    every span: Span {
+      if result.body.start() <= span.start and is_mention(@policy, draft, clause, :plain, span) {
+        result.placements[clause] is some(placed) and placed.start <= span.start
+      }
+    }
+  }
+
+  claim every clause in 0..@policy.clauses.size {
+    every span: Span {
+      if result.body.start() <= span.start
+          and is_mention(@policy, draft, clause, :heading, span)
+          and Layout(draft).is_heading(span) returns true {
+        result.placements[clause] is some(placed) and placed.start <= span.start
+      }
+    }
+  }
+
+  // What's shown for a missing clause is its first mention in the body, or else in the draft.
+  claim result.passed_over.size == @policy.clauses.size
+  claim every clause in result.missing {
+    if result.passed_over[clause] is some(span) {
+      any form: Form { is_mention(@policy, draft, clause, form, span) }
+    }
+  }
+
+  claim every clause in result.missing {
+    every span: Span {
+      if any form: Form { is_mention(@policy, draft, clause, form, span) } {
+        result.passed_over[clause] is some(shown)
+          and if result.body.start() <= span.start {
+            result.body.start() <= shown.start <= span.start
+          } else {
+            result.body.start() <= shown.start or shown.start <= span.start
+          }
+      }
     }
   }
 
@@ -356,6 +366,13 @@ pub fn Checker.check(self, draft: Folded) -> Findings {
   claim if result.is_pass() {
     every clause in @policy.clauses {
       any phrase in clause.phrases { draft.text.contains(phrase.key) }
+    }
+  }
+
+  // Nor is a clause ever placed on a contents page that comes before the body's opener.
+  claim if result.body is :after(opener) {
+    every placement in result.placements {
+      if placement is some(span) { opener.end <= span.start }
     }
   }
 
