@@ -64,3 +64,25 @@ code=0
 [ "$code" = 2 ]
 [ ! -s out ]
 grep -q 'too many, or too long' err
+
+# Headings are told from mentions in one pass, however long a line, a label or a gap is.
+printf '> It is agreed\nOne\n= 1\nTerm\n= Term\nFees\n= Fees\n' > headings
+awk 'BEGIN {
+  for (n = 0; n < 200000; n++) print "2. Fees ..... " n
+  print "It is agreed"
+  for (n = 0; n < 500000; n++) printf "1. "
+  for (n = 0; n < 500000; n++) printf " term"
+  for (n = 0; n < 500000; n++) printf " "
+  printf "\nSec-"
+  for (n = 0; n < 500000; n++) print ""
+  print "tion 2. Term"
+}' > mentions
+code=0
+"$PROGRAM" -t headings -f forbidden mentions > out || code=$?
+[ "$code" = 1 ]
+diff - out <<'END'
+mentions: FAIL, 1 problem
+  missing: "Fees"
+    looked for heading "Fees"
+    mentioned on line 1: "2. «Fees» ..... 0"
+END
