@@ -109,16 +109,18 @@ fn expect_citation(printed: Str, lead: Str, citation: model.Citation) {
 
   marked = model.squeezed("«{words}»")
   (left, some(right)) = quotation.cut_text(marked) else panic("{marked} isn't in {printed}")
-  if left.strip_prefix(" \"…") is some(part) {
-    expect before.size > 40 and model.squeezed("^{before}«").ends_with("{part}«")
+  if before.size > 40 {
+    expect left.strip_prefix(" \"…") is some(part)
+      and model.squeezed("^{before}«").ends_with("{part}«")
   } else {
-    expect before.size <= 40 and "{left}«" == " \"{model.squeezed("{before}«")}"
+    expect "{left}«" == " \"{model.squeezed("{before}«")}"
   }
 
-  if right.strip_suffix("…\"") is some(part) {
-    expect after.size > 40 and model.squeezed("»{after}$").starts_with("»{part}")
+  if after.size > 40 {
+    expect right.strip_suffix("…\"") is some(part)
+      and model.squeezed("»{after}$").starts_with("»{part}")
   } else {
-    expect after.size <= 40 and "»{right}" == "{model.squeezed("»{after}")}\""
+    expect "»{right}" == "{model.squeezed("»{after}")}\""
   }
 }
 
@@ -141,6 +143,14 @@ fn expect_report(draft: [model.Piece], template: model.Template, forbidden: [mod
 
   expect result.exit_code == if expected.size == 1 { 0 } else { 1 }
   expect result.stderr == ""
+}
+
+test "a draft's own … isn't taken for a cut" with scenarios {
+  with_tool(() => {
+    accepted = model.Accepted { wording: :b, is_heading: true }
+    template = model.Template { openers: [], clauses: [(accepted, accepted)] }
+    expect_report([:ellipsis, :b, :ellipsis], template, [:b])
+  })
 }
 
 test "the whole report agrees with the model" (
