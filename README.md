@@ -7,29 +7,39 @@ Checks contract drafts against the firm's template. A draft passes if it has eve
     acme.txt: PASS
     globex.txt: FAIL, 4 problems
       missing: "Governing law"
-        looked for "Governing Law" or "This Agreement is governed by"
+        looked for heading "Governing Law" or "This Agreement is governed by"
+        mentioned on line 6: "4. «Governing Law»"
       out of order: "Liability" should follow "Payment"
-        line 6: "2. «Liability Cap»"
-        line 10: "3. «Fees and Payment»"
+        line 13: "2. «Liability Cap»"
+        line 17: "3. «Fees and Payment»"
       forbidden: "unlimited liability"
-        line 7: "…apply to the Client, who accepts «UNLIMITED liability» for any loss."
+        line 14: "…apply to the Client, who accepts «UNLIMITED liability» for any loss."
       forbidden: "at the Supplier's sole discretion"
-        line 11: "Prices may change «at the Supplier’s sole discretion»."
+        line 18: "Prices may change «at the Supplier’s sole discretion»."
 
 It exits with 0 if every draft passes, 1 if any has a problem, and 2 if something couldn't be checked. All files must be plain text in UTF-8. A draft in another encoding, or in a format such as Word, RTF, PDF or HTML, or one that can't be read, is listed as `NOT CHECKED`, and the others are still checked.
 
 ## The two lists
 The template has each clause's name, in order, and below it a line for each heading or opening phrase that marks the clause. The name itself isn't searched for.
 
+    > It is agreed
+
     Payment
-    - Fees and Payment
+    = Fees and Payment
     - The Client shall pay
+
+- `= PHRASE` is a heading, and only counts where it stands as one.
+- `- PHRASE` counts anywhere in the body. A clause may have both kinds, and is placed at the earliest occurrence that counts.
+- `> PHRASE` marks the start of the body, which keeps out a contents page that has no page numbers. Any number of these may come before the first clause's name. The body begins where the earliest of them ends, as whole words, or the shorter if two start together. No clause's phrase counts if it starts before that, but forbidden phrases are found everywhere. If the draft has none of them, that's its first problem, and all of it is the body.
+
+If a missing clause's phrase occurs as whole words but doesn't count, the report quotes the first such mention in the body, or else the first in the draft.
 
 The forbidden list has only `- PHRASE` lines. It may be empty. A run takes one of each file, and refuses a second `--template` or `--forbidden`. Both files may have blank lines, and comment lines that begin with `#`.
 
-All that follows a dash is the phrase. A slip that would turn a check off is refused, with exit code 2, the file and the line:
+All that follows the `-`, `=` or `>` is the phrase. A slip that would turn a check off is refused, with exit code 2, the file and the line:
 - In either list, a phrase can't both begin and end with a quotation mark, have a `#` after whitespace, or end with a dash. `- "Fees" means` is fine, and so is `- Order#1`, which also finds "Order #1".
-- In a template, a comment can't stand between two phrases of one clause, since it may be meant as a clause's name. A phrase that's commented out, as `# - PHRASE`, is fine there.
+- In a template, a comment can't stand between two phrases of one clause, since it may be meant as a clause's name. A phrase that's commented out, as `# - PHRASE`, `# = PHRASE` or `# > PHRASE`, is fine there.
+- A phrase after `=` or `>` can't begin with either, so `=== Money ===` is refused. A clause's name can't begin with one, a `>` line can't come after a clause's name, and the forbidden list can't have either kind of line.
 
 ## How phrases match
 - Case is ignored. Any run of whitespace, line breaks included, counts as one space between two words. Beside punctuation, or in a script without spaces such as Chinese, it's ignored.
@@ -37,8 +47,22 @@ All that follows a dash is the phrase. A slip that would turn a check off is ref
 - Curly quotes match straight ones, ´, ʼ and the backtick match an apostrophe, and dashes match hyphens. Invisible characters, such as control characters and other soft hyphens, are ignored. Accents count.
 - A clause's phrase has to be whole words. A hyphen that comes directly after a letter makes one word of two, if a letter comes directly after it or first after the line's end. So does a dot that's directly between two digits. So "Exclusive licence" isn't found in "Non-exclusive licence", nor "Section 1" in "Section 1.2". That also means that "V-PAYMENT" is one word, in which "Payment" isn't found. Any other dash or dot ends a word, as in "Term—This", "Term - This", "5-Term" and "Section 1. 2 copies".
 
+## Where a heading counts
+A heading matches like any clause's phrase, but has to be one of these:
+- Alone on its line, apart from whitespace.
+- After a label that begins the line, and followed by the line's end, a dot, a colon or a dash. So "4. Term. This lasts a year" counts for "Term", but "4. Term and Renewal" doesn't.
+
+A label is a number such as 7 or 4.3, one letter from A to Z, or a run of I, V and X. It may follow "Section", "Clause", "Article", "Part" or "§". It may stand in round brackets, or else be followed by one dot, closing bracket, colon or dash. Letters need the word or such a mark, so "a term." has no label. Case, invisible characters and extra whitespace make no difference.
+
+A heading never counts on a line that ends in a page number. That is digits after a run of dots and whitespace that's three or more long, or has a tab or "…" in it.
+
+A heading may wrap, and then its first line has its label and its last has what follows. A word that's hyphenated at a line's end is whole, and its line goes on.
+
 ## Limits
-- A clause is placed at the first occurrence of any of its phrases, even on a contents page or in a cross-reference. A draft whose contents page is in order passes the order check whatever its body does. So choose phrases that only the clause itself would use.
+- A `- PHRASE` counts anywhere in the body, even in a cross-reference. So use a heading, or a phrase that only the clause itself would use.
+- Only the labels above are recognized, and not "Schedule 1", "Article One", "4.3(a)", a bullet or Markdown's `#`.
+- Whatever has a heading's form counts. That includes a cross-reference that's wrapped so that its line begins "Section 4. Term.", and a heading in a schedule.
+- A contents page is kept out only by its page numbers, which stop headings alone, or by a `>` phrase that comes after it. Otherwise it places the clauses, and the draft may pass whatever its body does.
 - A forbidden phrase is also found in part of a word: "perpetual" in "perpetually", but also "as is" in "has issued".
 - Every clause that fails to come after all those that the template lists before it is out of order. It's told to follow whichever of them stands last in the draft. So moving the first clause to the end reports each of the others, and all of them name the first.
 - Other look-alikes don't match, such as full-width or Cyrillic letters for Latin ones.
@@ -48,9 +72,11 @@ All that follows a dash is the phrase. A slip that would turn a check off is ref
 A draft and the phrases are first *folded*, which removes the differences of case, spacing, hyphenation and typography that are listed above. These are proved for any two lists, as they were read, and any folded draft. They cover runs that finish, and don't rule out a crash.
 
 **The findings** (src/search.stet, src/checker.stet and src/rules.stet):
-- Each clause is placed at the first place where one of its phrases stands as whole words. It's listed as missing exactly when there's no such place, and is then on neither side of a violation.
+- The body begins at the end of the first `>` phrase that stands as whole words, or of the shorter if two start together. Its start is missing exactly when the template has such phrases and none stands so. Then, or if the template has none, the body is the whole draft.
+- Each clause is placed at the first place in the body where one of its phrases stands as whole words and, if it's a heading, was judged to have a heading's form. That judgment is only tested. A clause is listed as missing exactly when there's no such place, and is then on neither side of a violation.
+- The mention that's kept for a missing clause is its first in whole words in the body, or else in the draft. There's none only if the draft has none.
 - Every occurrence of a forbidden phrase is listed, once and in the draft's order, whatever it overlaps. Nothing else is listed as one.
-- A draft passes exactly when every clause is placed, the placements increase in the template's order, and no forbidden phrase occurs.
+- A draft passes exactly when the start of its body isn't missing, every clause is placed, the placements increase in the template's order, and no forbidden phrase occurs.
 - A clause has an order violation exactly when it fails to start after some earlier clause of the template. The violation names whichever of those stands last in the draft, and that one is never out of order itself.
 - Missing clauses and violations are each listed in the template's order, with no clause twice.
 
@@ -66,10 +92,11 @@ The proofs rely on the claims of Stet's libraries, above all that multi_search's
 
 ## What's only tested
 - Folding, what counts as a whole word, and the way back from a folded phrase to its place in the draft. So it's only tested that case, spacing and hyphenation hide no phrase, that no clause is placed on part of a word or a number, and which place a line number is worked out for.
-- The wording of each heading and entry, with the names and quotations in it, and that the shorter of two phrases that start together is quoted.
+- What has a heading's form: where lines begin and end, labels, what may follow, and page numbers (src/headings.stet).
+- The wording of the report's heading and entries, with the names and quotations in them, and that the shorter of a clause's phrases is quoted if two start together.
 - Reading the options, the drafts and the two lists, and handing those lists to the checker. That includes refusing a second list, a slip in a list, or a file that isn't plain text in UTF-8. Other formats are recognized only by how they begin.
 - Whether an exit code other than 0 is 1 or 2.
 
-The tests compare the command's whole output with a slow model (src/model.tests), on generated drafts that have curly quotes, odd apostrophes, dashes, split words, dotted numbers, invisible characters, separate accents, ß and each kind of line ending. Folding is also tried on every character up to U+1FFFF. The scripts in test/ run the built program on real files and on very large ones.
+The tests compare the command's whole output with a slow model (src/model.tests), on generated drafts that have labels, page numbers, curly quotes, odd apostrophes, dashes, split words, dotted numbers, invisible characters, separate accents, ß and each kind of line ending. Folding is also tried on every character up to U+1FFFF. The scripts in test/ run the built program on real files and on very large ones.
 
 That a quotation's span lies inside the draft is checked at run time, and the program would stop if it didn't.

@@ -1,7 +1,9 @@
 SERVICES AGREEMENT
 
+It is agreed as follows.
+
 1. DEFINITIONS
-"Services" means the work in Schedule A.
+"Services" means the work in Schedule A, subject to clause 3, Limitation of Liability.
 
 2. FEES AND PAYMENT
 Invoices are due in 30 days.
