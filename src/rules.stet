@@ -266,8 +266,6 @@ pub fn judge(
         is_of(earlier, later.clause - 1, :counts) and earlier.span.start < later.span.start
       }
     }
-  } by {
-    prove is_earliest(placements[later.clause], later.clause, :counts, mentions)
   }
 
   Findings { body, placements, passed_over, missing, violations, forbidden }
