@@ -287,7 +287,6 @@ spec fn is_mention(policy: Policy, draft: Folded, clause: Size, form: Form, span
 pub fn Checker.check(self, draft: Folded) -> Findings {
   // The body starts after the first of its openers that stands as whole words, if there is one.
   claim (result.body is :unmarked) == @policy.body_openers.is_empty()
-  claim result.body.start() == if result.body is :after(opener) { opener.end } else { 0 }
   claim if result.body is :after(span) {
     is_at(@policy, draft.text, :body_opener, span) and draft.is_whole_words(span)
   }

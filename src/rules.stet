@@ -11,6 +11,9 @@ pub type Standing = counts | not_a_heading | before_body
 pub type Body = unmarked | opener_missing | after(Span)
 
 pub fn Body.start(self) -> Size {
+  // The checker's claims rely on this function, as its code does.
+  claim if self is :after(opener) { result == opener.end } else { result == 0 }
+
   if self is :after(opener) { opener.end } else { 0 }
 }
 
