@@ -226,7 +226,26 @@ fn mentions_among(sightings: [Sighting], draft: Folded, body: Body) -> List<Ment
   }
 
   var mentions = List<Mention>()
-  for Sighting { role, span } in sightings {
+  for done, Sighting { role, span } in sightings {
+    // The prover can find these two by itself, but small edits nearby have lost them.
+    invariant every mention in mentions {
+      any form: Form {
+        sightings.has(Sighting { role: :clause(mention.clause, form), span: mention.span })
+          and draft.is_whole_words(mention.span)
+          and mention.standing == standing_at(draft, body, form, mention.span)
+      }
+    }
+
+    invariant every found in sightings[..done] {
+      if found.role is :clause(clause, form) and draft.is_whole_words(found.span) {
+        mentions.has(Mention {
+          clause,
+          span: found.span,
+          standing: standing_at(draft, body, form, found.span),
+        })
+      }
+    }
+
     if role is :clause(clause, form) and draft.is_whole_words(span) {
       standing: Standing = if span.start < body.start() {
         :before_body
