@@ -1,7 +1,7 @@
 # Notes
 
 ## Open questions about the spec
-None.
+- With `--problems-only`, which pile does a draft that couldn't be checked belong to? The last line has only two, and by rule 7 it can't be hidden or be ready for a lawyer. So it keeps its `NOT CHECKED` line and is counted as one "with problems". Standard error still says how many couldn't be checked. Would you rather have a third count?
 
 ## Rules that must always hold
 1. A draft passes exactly when it has every required clause, in the template's order, no forbidden phrase, and the start of its body if the template marks one.
@@ -16,6 +16,7 @@ None.
 10. Hyphenating a word of a draft at a line's end, between two letters, never changes which problems are found.
 11. A clause is never placed on part of a word, of a hyphenated word or of a number such as 1.2.
 12. A heading never places a clause in running text or on a line that ends in a page number, and no phrase places one before the body.
+13. `--problems-only` never changes which problems a draft has, how they're worded, or the exit code. It hides only the drafts that pass, and only those are counted as ready for a lawyer.
 
 ## Other rules
 - Two clauses that start at the same character don't increase, so the later one in the template is out of order, and only the first is ever named as the one to follow. Two on one line are ordered by where they stand in it.
@@ -37,3 +38,4 @@ None.
 - A phrase may begin with `#`, as in `- #9 Law`. Whatever matches an apostrophe counts as a quotation mark at a phrase's ends, so a phrase between backticks is refused too.
 - A draft's problems are listed by kind: a missing start of the body, missing clauses and then order violations, both in the template's order, and then forbidden phrases in the draft's order. A phrase that runs over several lines has the number of its first.
 - A file with a NUL in it isn't plain text, and is refused like one that isn't UTF-8. So is one that begins as RTF, PDF, PostScript, XML, HTML or a web archive does, whatever its name.
+- `--problems-only` is refused if it's given twice, like the other options. If a report can't be printed, no line counts the batch, and if that line can't be, the exit code is 2.
