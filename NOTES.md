@@ -38,4 +38,4 @@
 - A phrase may begin with `#`, as in `- #9 Law`. Whatever matches an apostrophe counts as a quotation mark at a phrase's ends, so a phrase between backticks is refused too.
 - A draft's problems are listed by kind: a missing start of the body, missing clauses and then order violations, both in the template's order, and then forbidden phrases in the draft's order. A phrase that runs over several lines has the number of its first.
 - A file with a NUL in it isn't plain text, and is refused like one that isn't UTF-8. So is one that begins as RTF, PDF, PostScript, XML, HTML or a web archive does, whatever its name.
-- `--problems-only` is refused if it's given twice, like the other options. If a report can't be printed, no line counts the batch, and if that line can't be, the exit code is 2.
+- `--problems-only` may be given twice, which changes nothing. If a report can't be printed, no line counts the batch, and if that line can't be, the exit code is 2.

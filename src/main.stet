@@ -13,13 +13,17 @@ import ./report
 data Options {
   template: cli.File,  // the required clauses: each name, then its "= HEADING" and "- PHRASE" lines
   forbidden: cli.File,  // the phrases that are never accepted: a line "- PHRASE" for each
+  problems_only: Bool,  // show only the drafts that have problems, and then count the batch
   drafts: Drafts,  // the drafts, as UTF-8 plain text
 }
 
 type Drafts = List<cli.File> where not it.is_empty(), "name at least one draft"
 
 Options is cli.Cli {
-  template as "-t --template FILE", forbidden as "-f --forbidden FILE", drafts as "DRAFT"
+  template as "-t --template FILE"
+  forbidden as "-f --forbidden FILE"
+  problems_only as "-p --problems-only"
+  drafts as "DRAFT"
 }
 
 type Unreadable { reason: Text }
@@ -104,17 +108,50 @@ fn exit_code(outcomes: [Outcome]) -> u8 {
   if outcomes.has(:not_checked) { 2 } else if outcomes.has(:failed) { 1 } else { 0 }
 }
 
-// Prints a report on each draft, and returns the exit code.
-fn check_drafts(firm: Checker, drafts: [cli.File]) -> u8 {
+fn report_lost_output(cause: io.Error) -> u8 {
+  claim result == 2
+
+  io.report(2, "clausecheck: the report is incomplete: {cause}")
+}
+
+// How many of the drafts that have been checked so far passed.
+spec fn passes() -> Int {
+  check_draft.calls.count(call => call.result is some((:passed, _)))
+}
+
+// How many of them have a report to print.
+spec fn reports_due(problems_only: Bool) -> Int {
+  check_draft.calls.size - if problems_only { passes() } else { 0 }
+}
+
+// Prints a report on each draft, and returns the exit code. With `problems_only`, the passes are
+// left out, and a last line counts the batch.
+fn check_drafts(firm: Checker, drafts: [cli.File], problems_only: Bool) -> u8 {
   claim before check_draft(_, file) { drafts.get(check_draft.calls.size) == file }
-  claim before io.write_stdout(_) { check_draft.calls.size == io.write_stdout.calls.size + 1 }
+
+  // Each write is the report on the latest draft, unless that's hidden, or else the last line.
   claim before io.write_stdout(bytes) {
-    last check_draft returned checked and bytes == checked.1.bytes
+    if io.write_stdout.calls.size < reports_due(problems_only) {
+      io.write_stdout.calls.size + 1 == reports_due(problems_only)
+        and last check_draft returned checked
+        and bytes == checked.1.bytes
+        and not (problems_only and checked.0 is :passed)
+    } else {
+      problems_only
+        and check_draft.calls.size == drafts.size
+        and io.write_stdout.calls.size == reports_due(problems_only)
+        and bytes == report.batch_count(drafts.size, passes()).bytes
+    }
   }
+
+  // A count never follows a report that was lost, as if the output were whole.
+  claim before io.write_stdout(_) { io.write_stdout never failed }
 
   // Only a report that can't be written stops the other drafts from being checked.
   claim if io.write_stdout never failed {
-    check_draft.calls.size == drafts.size and io.write_stdout.calls.size == drafts.size
+    check_draft.calls.size == drafts.size
+      and io.write_stdout.calls.size
+        == reports_due(problems_only) + if problems_only { 1 } else { 0 }
   }
 
   claim (result == 0)
@@ -125,13 +162,13 @@ fn check_drafts(firm: Checker, drafts: [cli.File]) -> u8 {
   for file in drafts {
     invariant outcomes.all(outcome => outcome is :passed)
       == (every check_draft returned checked { checked.0 is :passed })
+    invariant outcomes.count(outcome => outcome is :passed) == passes()
+    invariant io.write_stdout.calls.size == reports_due(problems_only)
 
     (outcome, text) = check_draft(firm, file)
-    io.write_stdout(text) catch e {
-      return io.report(2, "clausecheck: the report is incomplete: {e}")
-    }
-
     outcomes.push(outcome)
+    if problems_only and outcome is :passed { continue }
+    io.write_stdout(text) catch e { return report_lost_output(e) }
   }
 
   // The report says which, but it may have gone to a file.
@@ -140,12 +177,19 @@ fn check_drafts(firm: Checker, drafts: [cli.File]) -> u8 {
     Log.line("clausecheck: {unchecked} of {outcomes.size} couldn't be checked")
   }
 
+  if problems_only {
+    ready = outcomes.count(outcome => outcome is :passed)
+    io.write_stdout(report.batch_count(drafts.size, ready)) catch e { return report_lost_output(e) }
+  }
+
   exit_code(outcomes)
 }
 
 fn main() -> u8 {
-  claim before check_drafts(_, drafts) {
-    any cli.read<Options>(_, _, _, _, _) returned options { drafts == options.drafts }
+  claim before check_drafts(_, drafts, problems_only) {
+    any cli.read<Options>(_, _, _, _, _) returned options {
+      drafts == options.drafts and problems_only == options.problems_only
+    }
   }
 
   claim every check_drafts returned code { result == code }
@@ -159,5 +203,5 @@ fn main() -> u8 {
   // If a second list replaced the first, a draft that breaks the first would pass.
   options = cli.read<Options>("clausecheck", reject_repeats: true) catch e { return cli.report(e) }
   firm = load_checker(options) catch e { return io.report(2, "clausecheck: {e.message}") }
-  check_drafts(firm, options.drafts)
+  check_drafts(firm, options.drafts, options.problems_only)
 }

@@ -556,3 +556,137 @@ test "the start of the body can't be marked after a clause's name" with scenario
       )
   })
 }
+
+const three_clauses =
+  "Term\n= Term\n\nPayment\n= Fees\n- The Client shall pay\n\n" + "Governing law\n= Governing Law\n"
+
+// The drafts a, c and e pass.
+fn with_batch(scene: fn()) {
+  sound = "1. Term\nOne year.\n2. Fees\nMonthly.\n3. Governing Law\nEngland.\n"
+  with_tool(() => {
+    write_file("t.txt", three_clauses)
+    write_file("f.txt", "- unlimited liability\n- in perpetuity\n")
+    write_file("a.txt", sound)
+    write_file("b.txt", "1. Fees\nMonthly.\n2. Term\nOne year.\n3. Governing Law\nEngland.\n")
+    write_file(
+      "c.txt",
+      "TERM\nTwo years.\nThe Client shall pay on time.\nGOVERNING LAW\nScotland.\n",
+    )
+    write_file(
+      "d.txt",
+      "1. Term\nIt lasts in perpetuity.\n2. Fees\nYou have unlimited liability.\n",
+    )
+    write_file("e.txt", sound)
+    scene()
+  })
+}
+
+const report_on_b = """
+  b.txt: FAIL, 1 problem
+    out of order: "Payment" should follow "Term"
+      line 1: "1. «Fees»"
+      line 3: "2. «Term»"
+  """
+
+const report_on_d = """
+  d.txt: FAIL, 3 problems
+    missing: "Governing law"
+      looked for heading "Governing Law"
+    forbidden: "in perpetuity"
+      line 2: "It lasts «in perpetuity»."
+    forbidden: "unlimited liability"
+      line 4: "You have «unlimited liability»."
+  """
+
+test "--problems-only leaves out the passes, and counts the batch" with scenarios {
+  with_batch(() => {
+    arguments = "-t t.txt -f f.txt a.txt d.txt c.txt b.txt e.txt"
+    expect run_command("--problems-only {arguments}")
+      == failure("{report_on_d}\n{report_on_b}\n5 drafts: 2 with problems, 3 ready for a lawyer")
+    expect run_command(arguments)
+      == failure("a.txt: PASS\n{report_on_d}\nc.txt: PASS\n{report_on_b}\ne.txt: PASS")
+  })
+}
+
+test "if every draft passes, -p prints only the count" with scenarios {
+  with_batch(() => {
+    expect run_command("-t t.txt -f f.txt -p a.txt c.txt")
+      == CommandResult { stdout: "2 drafts: 0 with problems, 2 ready for a lawyer\n" }
+    expect run_command("-p -t t.txt -f f.txt a.txt")
+      == CommandResult { stdout: "1 draft: 0 with problems, 1 ready for a lawyer\n" }
+  })
+}
+
+test "-p shows a draft that only lacks the start of its body" with scenarios {
+  with_batch(() => {
+    write_file("t.txt", "> It is agreed\n{three_clauses}")
+    expect run_command("-t t.txt -p -f f.txt a.txt") == failure("""
+      a.txt: FAIL, 1 problem
+        missing: the start of the body
+          looked for "It is agreed"
+      1 draft: 1 with problems, 0 ready for a lawyer
+      """)
+  })
+}
+
+test "a draft that's named twice is shown and counted twice" with scenarios {
+  with_batch(() => {
+    expect run_command("-t t.txt -f f.txt b.txt a.txt b.txt --problems-only")
+      == failure("{report_on_b}\n{report_on_b}\n3 drafts: 2 with problems, 1 ready for a lawyer")
+  })
+}
+
+test "-p shows a draft that couldn't be checked, and doesn't count it as ready" with scenarios {
+  with_tool(() => {
+    expect check_files("-p none good") == CommandResult {
+      ..refusal("1 of 2 couldn't be checked"),
+      stdout: """
+        none: NOT CHECKED, no such file or folder
+        2 drafts: 1 with problems, 1 ready for a lawyer
+
+        """,
+    }
+  })
+}
+
+test "nothing is counted if the command or a list is refused" with scenarios {
+  with_batch(() => {
+    expect check_files("-p") == refusal("DRAFT: name at least one draft (see --help)")
+    expect check_files("--problems-only=yes good")
+      == refusal("--problems-only doesn't take a value (see --help)")
+    expect run_command("-p -t none -f f.txt a.txt") == refusal("none: no such file or folder")
+
+    write_file("f.txt", "- \"in perpetuity\"\n")
+    expect run_command("-p -t t.txt -f f.txt a.txt") == refusal(
+      "f.txt: line 1: a phrase can't both begin and end with a quotation mark, so remove them"
+    )
+  })
+}
+
+test "-p may be repeated, unlike a list" with scenarios {
+  with_tool(() => {
+    expect check_files("-p bad good --problems-only") == check_files("-p bad good")
+  })
+}
+
+test "the help gives --problems-only" with scenarios {
+  with_tool(() => {
+    expect run_command("--help").stdout.contains("-p, --problems-only ")
+  })
+}
+
+test "in any batch, -p only takes out the passes and adds the count" (batch: Batch) with scenarios {
+  with_tool(() => {
+    write_file("binary", "Term\0Governing law")
+    drafts = batch.map(sample => sample.file).join(" ")
+    in_full = check_files(drafts)
+    shown = in_full.stdout.replace("good: PASS\n", "")
+    size = if batch.size == 1 { "1 draft" } else { "{batch.size} drafts" }
+    held = batch.count(sample => sample is :bad | :absent | :binary)
+    ready = batch.count(sample => sample is :good)
+    expect check_files("-p {drafts}") == CommandResult {
+      ..in_full,
+      stdout: "{shown}{size}: {held} with problems, {ready} ready for a lawyer\n",
+    }
+  })
+}

@@ -70,6 +70,12 @@ fn failure_heading(name: Str, problem_count: Int) -> Text {
 
 pub fn not_checked(name: Str, reason: Str) -> Text { heading(name, "NOT CHECKED, {reason}") }
 
+// Every draft that isn't ready counts as having problems, even one that couldn't be checked.
+pub fn batch_count(drafts: Int, ready: Int) -> Text {
+  "{drafts.with_noun("draft")}: {(drafts - ready).with_commas()} with problems, "
+    + "{ready.with_commas()} ready for a lawyer\n"
+}
+
 fn heading(name: Str, verdict: Str) -> Text { "{printf.replace_control_chars(name)}: {verdict}\n" }
 
 fn quoted(wording: Str) -> Text { "\"{excerpt.on_one_line(wording)}\"" }

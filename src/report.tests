@@ -44,3 +44,9 @@ test "whatever comes before a phrase, its line is right" (before: List<Text>) {
   expect report_on("{filler}unlimited fees")
     .ends_with("    line {before.size + 1}: \"«unlimited fees»\"\n")
 }
+
+test "a batch's count gives each 0, and has commas in each number over 999" {
+  expect batch_count(1, 0) == "1 draft: 1 with problems, 0 ready for a lawyer\n"
+  expect batch_count(999, 999) == "999 drafts: 0 with problems, 999 ready for a lawyer\n"
+  expect batch_count(2001, 1000) == "2,001 drafts: 1,001 with problems, 1,000 ready for a lawyer\n"
+}
