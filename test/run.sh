@@ -37,3 +37,12 @@ grep -q '^good: PASS' out
 
 # A report that was lost isn't a success.
 [ ! -c /dev/full ] || expect_exit 2 good > /dev/full
+
+# Nor is a count that was lost, even if there was nothing else to print.
+[ ! -c /dev/full ] || expect_exit 2 -p good > /dev/full
+
+# The count is still the last line where both streams go to one place, as in a terminal.
+code=0
+"$PROGRAM" -t template -f forbidden -p folder good > out 2>&1 || code=$?
+[ "$code" = 2 ]
+[ "$(tail -n 1 out)" = '2 drafts: 1 with problems, 1 ready for a lawyer' ]

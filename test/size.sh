@@ -86,3 +86,14 @@ mentions: FAIL, 1 problem
     looked for heading "Fees"
     mentioned on line 1: "2. «Fees» ..... 0"
 END
+
+# A batch of thousands shows each draft that has problems, and no other.
+printf 'It is agreed\n1\nTerm\nFees\n' > good
+printf 'It is agreed\n1\nTerm\n' > bad
+batch=$(awk 'BEGIN { for (n = 0; n < 2000; n++) print "good bad good" }')
+code=0
+"$PROGRAM" -p -t headings -f forbidden $batch > out || code=$?
+[ "$code" = 1 ]
+[ "$(grep -c '^bad: FAIL, 1 problem$' out)" = 2000 ]
+[ "$(grep -c '^good' out)" = 0 ]
+[ "$(tail -n 1 out)" = '6,000 drafts: 2,000 with problems, 4,000 ready for a lawyer' ]
