@@ -19,6 +19,25 @@ Checks contract drafts against the firm's template. A draft passes if it has eve
 
 It exits with 0 if every draft passes, 1 if any has a problem, and 2 if something couldn't be checked. All files must be plain text in UTF-8. A draft in another encoding, or in a format such as Word, RTF, PDF or HTML, or one that can't be read, is listed as `NOT CHECKED`, and the others are still checked.
 
+## Showing only the problems
+With `--problems-only`, or `-p`, the drafts that pass are left out, and a last line counts the batch:
+
+    $ ../tmp/clausecheck --problems-only --template template.txt --forbidden forbidden.txt acme.txt globex.txt
+    globex.txt: FAIL, 4 problems
+      missing: "Governing law"
+        looked for heading "Governing Law" or "This Agreement is governed by"
+        mentioned on line 6: "4. «Governing Law»"
+      out of order: "Liability" should follow "Payment"
+        line 13: "2. «Liability Cap»"
+        line 17: "3. «Fees and Payment»"
+      forbidden: "unlimited liability"
+        line 14: "…apply to the Client, who accepts «UNLIMITED liability» for any loss."
+      forbidden: "at the Supplier's sole discretion"
+        line 18: "Prices may change «at the Supplier’s sole discretion»."
+    2 drafts: 1 with problems, 1 ready for a lawyer
+
+The other reports and the exit code are the same as without it. A draft that's `NOT CHECKED` is still shown, and is counted with those that have problems. A draft that's named twice counts twice. If the command or either list is refused, nothing is counted.
+
 ## The two lists
 The template has each clause's name, in order, and below it a line for each heading or opening phrase that marks the clause. The name itself isn't searched for.
 
@@ -85,8 +104,9 @@ A draft and the phrases are first *folded*, which removes the differences of cas
 - A line number is one more than the number of line endings before the place that's quoted.
 
 **The command** (src/main.stet), once its options and both lists have been accepted:
-- Each draft is read and has its own report printed, in the order given. Only a failure to print stops that early.
-- A draft that couldn't be read gets the report for that, and never counts as a pass. The exit code is 0 exactly when every draft passed and every report was printed.
+- Each draft is read and has its own report printed, in the order given. Only a failure to print stops that early. `--problems-only` leaves out exactly the reports on the drafts that pass, and changes no other.
+- The line that counts the batch is printed only with that option, once, after all the reports, and never after one that was lost. It's given the number of drafts that were named and the number that passed.
+- A draft that couldn't be read gets the report for that, and never counts as a pass. The exit code is 0 exactly when every draft passed and nothing failed to print.
 
 The proofs rely on the claims of Stet's libraries, above all that multi_search's `find` returns the leftmost and longest match.
 
@@ -94,6 +114,7 @@ The proofs rely on the claims of Stet's libraries, above all that multi_search's
 - Folding, what counts as a whole word, and the way back from a folded phrase to its place in the draft. So it's only tested that case, spacing and hyphenation hide no phrase, that no clause is placed on part of a word or a number, and which place a line number is worked out for.
 - What has a heading's form: where lines begin and end, labels, what may follow, and page numbers (src/headings.stet).
 - The wording of the report's heading and entries, with the names and quotations in them, and that the shorter of a clause's phrases is quoted if two start together.
+- The wording of the line that counts the batch, and its subtraction of the passes to count the drafts with problems.
 - Reading the options, the drafts and the two lists, and handing those lists to the checker. That includes refusing a second list, a slip in a list, or a file that isn't plain text in UTF-8. Other formats are recognized only by how they begin.
 - Whether an exit code other than 0 is 1 or 2.
 
