@@ -88,33 +88,37 @@ A heading may wrap, and then its first line has its label and its last has what 
 - A page's header, a line number or markup such as Markdown's `**` hides a phrase if it comes in the middle of it. So export drafts without those.
 
 ## What's proved
-A draft and the phrases are first *folded*, which removes the differences of case, spacing, hyphenation and typography that are listed above. These are proved for any two lists, as they were read, and any folded draft. They cover runs that finish, and don't rule out a crash.
+The proofs cover what the checker decides, but not how it reads the text. Before it searches, it *folds* the draft and the phrases, which evens out case, spacing, hyphenation and typography. Folding is only tested, and so is telling what's a whole word or a heading. A mistake in one of those could let a bad draft pass, even though every rule below holds.
 
 **The findings** (src/search.stet, src/checker.stet and src/rules.stet):
-- The body begins at the end of the first `>` phrase that stands as whole words, or of the shorter if two start together. Its start is missing exactly when the template has such phrases and none stands so. Then, or if the template has none, the body is the whole draft.
-- Each clause is placed at the first place in the body where one of its phrases stands as whole words and, if it's a heading, was judged to have a heading's form. That judgment is only tested. A clause is listed as missing exactly when there's no such place, and is then on neither side of a violation.
-- The mention that's kept for a missing clause is its first in whole words in the body, or else in the draft. There's none only if the draft has none.
+- A draft passes exactly when it has every clause, in the template's order, no forbidden phrase, and the start of its body if the template marks one.
 - Every occurrence of a forbidden phrase is listed, once and in the draft's order, whatever it overlaps. Nothing else is listed as one.
-- A draft passes exactly when the start of its body isn't missing, every clause is placed, the placements increase in the template's order, and no forbidden phrase occurs.
-- A clause has an order violation exactly when it fails to start after some earlier clause of the template. The violation names whichever of those stands last in the draft, and that one is never out of order itself.
-- Missing clauses and violations are each listed in the template's order, with no clause twice.
+- The body begins after the first `>` phrase that stands as whole words, or the shorter if two start together. Without one, the whole draft is the body. Its start is reported missing exactly when the template has `>` phrases and the draft has none as whole words.
+- Each clause is placed where one of its phrases first counts: in the body, as whole words, and as a heading if it's an `=` phrase.
+- A clause is missing exactly when none of its phrases counts anywhere. No order violation names a missing clause.
+- If a missing clause is mentioned in whole words, the mention that's picked is the first in the body, or else the first in the draft.
+- A clause is out of order exactly when it doesn't start after all the clauses that the template lists before it, leaving aside missing ones. It's told to follow whichever of those stands last in the draft, and that one is never out of order itself.
+- Missing clauses and order violations are each listed in the template's order, with no clause twice.
 
 **The report** (src/report.stet and src/lines.stet):
-- It's the heading for a pass, or else the heading for a failure and then one entry for each finding. That heading is given the number of entries.
-- A line number is one more than the number of line endings before the place that's quoted.
+- A draft that passes gets only its `PASS` line. One that fails gets its `FAIL` line, with the number of problems, and then one entry for each problem.
+- Lines are counted correctly, whether they end with LF, CR LF or CR. That an entry gives the line of the right words is only tested.
 
 **The command** (src/main.stet), once its options and both lists have been accepted:
-- Each draft is read and has its own report printed, in the order given. Only a failure to print stops that early. `--problems-only` leaves out exactly the reports on the drafts that pass, and changes no other.
-- The line that counts the batch is printed only with that option, once, after all the reports, and never after one that was lost. It's given the number of drafts that were named and the number that passed.
-- A draft that couldn't be read gets the report for that, and never counts as a pass. The exit code is 0 exactly when every draft passed and nothing failed to print.
+- Each draft is checked and its report is printed, in the order given. Only a failure to print stops that early.
+- A draft that couldn't be read gets a `NOT CHECKED` line, and never counts as a pass.
+- `--problems-only` hides exactly the drafts that pass, and changes no other report.
+- The line that counts the batch is printed only with that option, once and last, and never after a report that couldn't be printed. It's made from the true number of drafts and of passes.
+- The exit code is 0 exactly when every draft passed and all of that output was printed.
 
-The proofs rely on the claims of Stet's libraries, above all that multi_search's `find` returns the leftmost and longest match.
+The proofs cover runs that finish, and don't rule out a crash. They rely on what Stet's libraries claim, above all that multi_search's `find` returns the leftmost and longest match.
 
 ## What's only tested
-- Folding, what counts as a whole word, and the way back from a folded phrase to its place in the draft. So it's only tested that case, spacing and hyphenation hide no phrase, that no clause is placed on part of a word or a number, and which place a line number is worked out for.
-- What has a heading's form: where lines begin and end, labels, what may follow, and page numbers (src/headings.stet).
-- The wording of the report's heading and entries, with the names and quotations in them, and that the shorter of a clause's phrases is quoted if two start together.
-- The wording of the line that counts the batch, and its subtraction of the passes to count the drafts with problems.
+- Folding: that case, spacing, hyphenation and typography hide no phrase.
+- Whole words: that no clause is placed on part of a word or a number.
+- Headings: where lines begin and end, labels, what may follow, and page numbers (src/headings.stet).
+- The report's wording, and all that's inside an entry: its names, and which words it quotes and gives a line for. That includes quoting the shorter of a clause's phrases if two start together.
+- The wording of the line that counts the batch, and its number of drafts "with problems", which is the drafts less the passes.
 - Reading the options, the drafts and the two lists, and handing those lists to the checker. That includes refusing a second list, a slip in a list, or a file that isn't plain text in UTF-8. Other formats are recognized only by how they begin.
 - Whether an exit code other than 0 is 1 or 2.
 
