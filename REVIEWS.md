@@ -45,3 +45,53 @@ A sound draft fails:
 - **A heading isn't counted** beside a page break or a soft line break with no line's end (`One year.<U+000C>2. Fees`), or if its line ends in three spaces and a number (`1. Term. This Agreement runs until December 31,   2027`). `= Article 4` isn't found in `ARTICLE   4`, though SPEC.md ignores runs of whitespace.
 - **A line that ends in a hyphen swallows the next heading.** `as follows-\n\nTERM` has no Term, and no mention is shown to explain why.
 - **A forbidden phrase is found across words:** "as is" in `has issued`, and "resale" in `Where - sale`.
+
+## 2027-01-07, at 70ed747
+The code is as it was in the review above, so its three bugs stand. This one looked elsewhere, on the built program:
+- 34,000 drafts built from a known answer, in 17 languages, with contents pages, labels, repeated clauses, odd whitespace and split words. Every problem, line number and quoted phrase was right.
+- Every script's digits, apostrophes inside words, encodings that can pass for UTF-8, byte order marks in the lists, and quotations from lines with no ordinary spaces.
+- File names that look like options or aren't UTF-8, a list or a report among the drafts, a draft cut off inside a character, few file handles, and a full or closed standard error.
+- Forbidden lists of up to 100,000 phrases (6 s), and phrases that nearly match everywhere. Only contrived input was slow: the worst took 27 s, with a million spaces inside a clause's phrase that 3,000 violations quote. Nothing crashed.
+
+The notation is as above.
+
+### Bugs, worst first
+**4. A clause is placed on part of a number in Thai, Lao, Khmer or Burmese digits, and a bad draft passes.**
+- Template: `Scope\n- ข้อ ๑\n` ("Clause 1"). An empty forbidden list. Draft: `ข้อ ๑๒\n` ("Clause 12").
+- Right: `missing: "Scope"` and exit code 1, by rule 11 of NOTES.md. That is the answer for `- ข้อ 1` in `ข้อ 12`, and for `- ข้อ ๑` in `ข้อ ๑.๒`. NOTES.md lets a phrase in these scripts end at any letter, but these are digits.
+- Seen: `PASS` and exit code 0.
+- Likewise at a phrase's start: `- ๕ วัน` ("5 days") and `= ๕ วัน` are both found in `๑๕ วัน` ("15 days").
+
+**5. A clause is placed on the part of a word before its apostrophe, even where the word means the opposite.**
+- Template: `Exit\n- The Client can\n`. An empty forbidden list. Draft: `The Client can't terminate.\n`, with a straight or a curly apostrophe.
+- Right: `missing: "Exit"` and exit code 1, as for `The Client cannot terminate.` README.md says that a clause's phrase has to be whole words, and rule 11 that it's never placed on part of one. Neither says that an apostrophe ends a word.
+- Seen: `PASS` and exit code 0.
+- `- The Supplier` is also placed on `The Supplier’s`. An owner could want that, or `- exclusivité` in `l'exclusivité`, so those aren't counted as bugs.
+
+**6. A draft in ISO-2022-JP or UTF-7 is checked as if it were UTF-8, and passes with a forbidden phrase in it.**
+- Template: `Payment\n- The Client shall pay\n`. Forbidden list: `- 無限責任\n` ("unlimited liability"). Draft: `The Client shall pay.\n無限責任\n` in ISO-2022-JP, the traditional encoding of Japanese email. Its second line is `<U+001B>$BL58B@UG$<U+001B>(B`.
+- Right: `NOT CHECKED` and exit code 2. README.md says that of a draft in another encoding, and the same draft gets that answer in Shift JIS and EUC-JP.
+- Seen: `PASS` and exit code 0.
+- Likewise, `- Supplier's sole discretion` isn't found in UTF-7's `Supplier+IBk-s sole discretion`. Both encodings use only ASCII's bytes, so the owner may prefer to have README.md name them as a limit.
+
+Two more inputs for the bugs above:
+- Bug 1: a saved email passes too. Use its template and list, with `From: a@example.com\nMIME-Version: 1.0\nContent-Transfer-Encoding: quoted-printable\n\nThe Client shall pay.\nunlim=\nited liability`.
+- Bug 3: a comment turns into a required clause too. With `Term\n= Term\n<U+200B># Old\n- This lasts\n`, the draft `1. Term\n` is missing "# Old".
+
+### For the owner to decide
+README.md or NOTES.md allows each of these. All were seen, and none is in the list above.
+
+A bad draft passes, with no warning:
+- **A template that's a title and a bulleted list asks for only one of its items.** `Required clauses\n- Definitions\n- Payment\n- Governing Law\n` is one clause with three phrases, so the draft `1. Payment` passes. A pass doesn't say how many clauses were looked for.
+- **A second list is taken for a draft if it has no option of its own,** as when `-t templates/*` matches two files. With `-p -t first second -f forbidden draft`, a draft that lacks a clause of `second` gave `2 drafts: 0 with problems, 2 ready for a lawyer`. A template, or an earlier report, can itself pass as a draft, since it quotes the `-` phrases.
+- **A forbidden list that's empty by accident** looks the same as one that's meant to be, as with `-f <(cat misspelt)`.
+- **A note or a second phrase on a forbidden line turns that check off:** `- unlimited liability (see memo)`, `- unlimited liability, sole discretion`, and `-> unlimited liability`.
+- **Capitals hide a forbidden phrase in some languages,** and a clause on liability is often in capitals. Greek drops its accents there, and French often does, so `- απεριόριστη ευθύνη` isn't found in `ΑΠΕΡΙΟΡΙΣΤΗ ΕΥΘΥΝΗ`, nor `- responsabilité illimitée` in `RESPONSABILITE ILLIMITEE`. Nor is the Turkish `- sınırsız sorumluluk` found in `SINIRSIZ SORUMLULUK`.
+- **So does text that an earlier conversion damaged:** `Supplierâ€™s` or `Supplier<U+FFFD>s` for "Supplier's", a U+200B in place of a space, and the radical U+2F00 for 一. So does a Korean word that's wrapped with no hyphen (`무한\n책임`).
+- **A clause that was struck out still counts** if its heading stays, as in `1. Term. [Intentionally deleted]`.
+- **A wrapped entry on a contents page places a clause.** `= Term` counts in `1. Term\n   and Renewal ..... 2`.
+- **Chinese numerals count as letters,** so `- 五日` ("5 days") is found in `十五日` ("15 days").
+
+A sound draft fails, though the report shows the mention:
+- **A heading that's written with its own label or colon** doesn't count if its line goes on: `= Article 4` in `Article 4. Term`, and `= Term:` in `1. Term: one year`.
+- **Nor does a heading that runs into its text with no label on that line,** as in `Term. This lasts` and `1.\nTerm. This lasts`.
