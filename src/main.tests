@@ -392,6 +392,54 @@ test "a slip that would turn a check off is refused, with how to put it right" w
   })
 }
 
+test "punctuation that's copied into the forbidden list is refused, with what to remove"
+    with scenarios {
+  last_mark = "a forbidden phrase can't end with a comma, semicolon, colon or dot, so remove it"
+  with_tool(() => {
+    draft =
+      "Fees and Payment\nIt is granted in perpetuity to you, with unlimited liability for loss.\n"
+    for (wording, message) in [
+      ("\"in perpetuity\",", last_mark),
+      ("unlimited liability;", last_mark),
+      ("Acme Inc.", last_mark),
+      ("«unlimited liability»", "a forbidden phrase can't stand between « and », so remove them"),
+      ("• unlimited liability", "a forbidden phrase can't begin with a bullet, so remove it"),
+    ] {
+      expect check_texts(payment, "# Never accepted\n- sole discretion\n- {wording}\n", draft)
+        == refusal("forbidden: line 3: {message}")
+    }
+  })
+}
+
+test "other punctuation in the forbidden list is fine, and so is any in a template" with scenarios {
+  with_tool(() => {
+    template = "> It is agreed:\nPayment\n- The Client shall pay.\n"
+    forbidden = "- \"as is\" basis\n- 100%\n- Acme Inc\n- 500 units\n- Supplier can\n"
+    draft = """
+      It is agreed:
+      The Client shall pay.
+      Sold on an "as is" basis.
+      Pay 100% to Acme Inc. now.
+      Buy 1,500 units.
+      The Supplier can't leave.
+
+      """
+    expect check_texts(template, forbidden, draft) == failure("""
+      draft: FAIL, 5 problems
+        forbidden: ""as is" basis"
+          line 3: "Sold on an «"as is" basis»."
+        forbidden: "100%"
+          line 4: "Pay «100%» to Acme Inc. now."
+        forbidden: "Acme Inc"
+          line 4: "Pay 100% to «Acme Inc». now."
+        forbidden: "500 units"
+          line 5: "Buy 1,«500 units»."
+        forbidden: "Supplier can"
+          line 6: "The «Supplier can»'t leave."
+      """)
+  })
+}
+
 // Returns a template with a clause for each of these headings.
 fn headed(names: [Str]) -> Text { names.map(name => "{name}\n= {name}\n").join("") }
 
