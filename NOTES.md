@@ -36,6 +36,7 @@
 - A phrase can't begin with a dash, so a list with `-- PHRASE` or a divider such as `-----` is refused. Nor is `# -----` or `# =====` a phrase that's commented out. After a dash, a phrase may begin with `=` or `>`.
 - Any comment may stand between two `>` lines, since they belong to no clause. A clause's name can't begin with `=` or `>` even behind an invisible character.
 - A phrase may begin with `#`, as in `- #9 Law`. Whatever matches an apostrophe counts as a quotation mark at a phrase's ends, so a phrase between backticks is refused too.
+- The marks that can't end a forbidden phrase include the full-width ones, 、 and 。, and Arabic's comma and semicolon, but not "…". Its « and » may face either way. A bullet is •, ‣, ⁃, ∙, ·, ・, a geometric shape, a dingbat, one of Word's symbol characters, or a `*` with whitespace after it.
 - A draft's problems are listed by kind: a missing start of the body, missing clauses and then order violations, both in the template's order, and then forbidden phrases in the draft's order. A phrase that runs over several lines has the number of its first.
 - A file with a NUL in it isn't plain text, and is refused like one that isn't UTF-8. So is one that begins as RTF, PDF, PostScript, XML, HTML or a web archive does, whatever its name.
 - `--problems-only` may be given twice, which changes nothing. If a report can't be printed, no line counts the batch, and if that line can't be, the exit code is 2.

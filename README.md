@@ -57,6 +57,7 @@ The forbidden list has only `- PHRASE` lines. It may be empty. A run takes one o
 
 All that follows the `-`, `=` or `>` is the phrase. A slip that would turn a check off is refused, with exit code 2, the file and the line:
 - In either list, a phrase can't both begin and end with a quotation mark, have a `#` after whitespace, or end with a dash. `- "Fees" means` is fine, and so is `- Order#1`, which also finds "Order #1".
+- A forbidden phrase can't end with a comma, semicolon, colon or dot, stand between « and », or begin with a bullet such as •. So write `- Acme Inc`, which also finds "Acme Inc." Both `- "as is" basis` and `- 100%` are fine.
 - In a template, a comment can't stand between two phrases of one clause, since it may be meant as a clause's name. A phrase that's commented out, as `# - PHRASE`, `# = PHRASE` or `# > PHRASE`, is fine there.
 - A phrase after `=` or `>` can't begin with either, so `=== Money ===` is refused. A clause's name can't begin with one, a `>` line can't come after a clause's name, and the forbidden list can't have either kind of line.
 

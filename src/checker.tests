@@ -84,13 +84,13 @@ test "the checker agrees with the model" (template: model.Template, parts: List<
 }
 
 fn expect_as_model(draft: [model.Piece], template: model.Template) {
-  findings =
-    check_draft(template.text(), model.forbidden_text(model.Wording.all), model.draft_text(draft))
+  forbidden = model.Wording.all.filter(model.can_be_forbidden)
+  findings = check_draft(template.text(), model.forbidden_text(forbidden), model.draft_text(draft))
 
   expect findings.placements
     == model.placements(draft, template).map(placed => placed.map(found => span_of(draft, found)))
 
-  expect findings.forbidden == model.occurrences(draft, model.Wording.all).map(found => {
+  expect findings.forbidden == model.occurrences(draft, forbidden).map(found => {
     Forbidden { phrase: found.wording, span: span_of(draft, found) }
   })
 }
@@ -148,8 +148,14 @@ test "a phrase is found however it's wrapped or spaced" (first: Unit, rest: List
     return
   }
 
-  findings = check_draft("A\n- {phrase}", "- {phrase}", draft)
   whole = Span { start: 0, end: draft.size }
+  if units.last() is some(:colon | :wide_comma) {
+    expect policy.parse_forbidden("- {phrase}") fails policy.Invalid { mistake: :copied_ending, .. }
+    expect check_draft("A\n- {phrase}", "", draft).placements == [whole]
+    return
+  }
+
+  findings = check_draft("A\n- {phrase}", "- {phrase}", draft)
   expect findings.placements == [whole]
   expect findings.forbidden == [Forbidden { phrase: 0, span: whole }]
 }
@@ -238,7 +244,8 @@ fn expect_same_when_hyphenated(draft: [model.Piece], template: model.Template) {
     }
   }
 
-  (clauses, forbidden) = (template.text(), model.forbidden_text(model.Wording.all))
+  clauses = template.text()
+  forbidden = model.forbidden_text(model.Wording.all.filter(model.can_be_forbidden))
   expect problems(check_draft(clauses, forbidden, hyphenated))
     == problems(check_draft(clauses, forbidden, model.draft_text(draft)))
 }

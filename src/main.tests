@@ -155,9 +155,10 @@ test "a draft's own … isn't taken for a cut" with scenarios {
 
 test "the whole report agrees with the model" (
   template: model.Template,
-  forbidden: List<model.Wording>,
+  wordings: List<model.Wording>,
   parts: List<model.Part>,
 ) with scenarios {
+  forbidden = wordings.filter(model.can_be_forbidden)
   draft = model.spell(parts)
 
   // Most drafts lack a clause, so this one has them all, and may well pass.

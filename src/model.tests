@@ -68,6 +68,8 @@ pub table Wording | written: Str | reads: Str {
   two_dashes      | "b--a"       | "b--a"
   number          | "1"          | "1"
   numbered        | "1."         | "1."
+  e_bracket       | "e\u{301})"  | "é)"
+  bracketed       | "1)"         | "1)"
   fraction        | ".1"         | ".1"
   decimal         | "1.1"        | "1.1"
   ideograph       | "条"         | "条"
@@ -201,6 +203,9 @@ pub fn Template.text(self) -> Text {
 
   template
 }
+
+// A template may have a wording that ends with a dot, but the forbidden list may not.
+pub fn can_be_forbidden(wording: Wording) -> Bool { not wording.reads.ends_with(".") }
 
 pub fn forbidden_text(forbidden: [Wording]) -> Text {
   forbidden.map(wording => "- {wording.written}").join("\n")

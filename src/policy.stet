@@ -43,6 +43,9 @@ pub table Mistake       | message: LogLine {
   repeated_clause       | "an earlier clause has the same name"
   no_clauses            | "the template lists no clauses"
   not_a_phrase          | "expected a line of the form \"- PHRASE\""
+  copied_bullet         | "a forbidden phrase can't begin with a bullet, so remove it"
+  copied_guillemets     | "a forbidden phrase can't stand between « and », so remove them"
+  copied_ending         | "a forbidden phrase can't end with a comma, semicolon, colon or dot, so remove it"
 }
 
 // `line` is none if the mistake is in the file as a whole.
@@ -176,11 +179,33 @@ pub fn parse_template(text: Str) -> Template {
   Template { body_openers, clauses }
 }
 
+// The ranges are Unicode's geometric shapes and dingbats, and the private characters that Word
+// writes for a bullet in a font such as Wingdings.
+fn is_bullet(c: Char) -> Bool {
+  c is '•' | '‣' | '⁃' | '∙' | '·' | '・' | '■'..='◿' | '✁'..='➿' | '\u{f021}'..='\u{f0ff}'
+}
+
+// A comma, semicolon, colon or dot, which Chinese, Japanese and Arabic write in their own ways.
+fn is_ending(c: Char) -> Bool {
+  c is ',' | ';' | ':' | '.' | '，' | '；' | '：' | '．' | '、' | '。' | '،' | '؛'
+}
+
+// Returns the punctuation that was probably copied along with a forbidden phrase. The phrase would
+// only be found in a draft that has that too, and any other would pass.
+fn copied_punctuation(phrase: Phrase) -> Mistake? {
+  key = phrase.key.char_list()
+  (first, last) = (key[0], key[key.size - 1])
+  if is_bullet(first) or unicode.words(phrase.wording).first() == "*" { return :copied_bullet }
+  if first is '«' | '»' and last is '«' | '»' { return :copied_guillemets }
+  if is_ending(last) { :copied_ending } else { none }
+}
+
 // A phrase that's listed twice is kept once, so that each occurrence is one problem.
 pub fn parse_forbidden(text: Str) -> List<Phrase> {
   var phrases = List<Phrase>(), keys = Set<Text>()
   for entry in read_entries(text) {
     if entry.content is :phrase(phrase) and phrase.form is :plain {
+      if copied_punctuation(phrase) is some(mistake) { fail Invalid { line: entry.line, mistake } }
       if keys.add(phrase.key) { phrases.push(phrase) }
     } else {
       fail Invalid { line: entry.line, mistake: :not_a_phrase }

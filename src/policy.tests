@@ -100,9 +100,15 @@ test "however a template is laid out, each clause keeps its phrases" (
 }
 
 test "however the forbidden list is laid out, no phrase is lost" (list: List<Listed>) {
+  sound = list.filter(listed => model.can_be_forbidden(listed.wording))
   var expected = List<Phrase>()
-  for listed in list { expected.push_unique(phrase_of(listed)) }
-  expect parse_forbidden(written(list)) == expected
+  for listed in sound { expected.push_unique(phrase_of(listed)) }
+  expect parse_forbidden(written(sound)) == expected
+
+  if list.find_where(listed => not model.can_be_forbidden(listed.wording)) is some(at) {
+    line = lines.split("- a\n" + written(list[..at + 1])).size
+    expect parse_forbidden("- a\n" + written(list)) fails Invalid { line, mistake: :copied_ending }
+  }
 }
 
 test "a stray line break or dash doesn't become part of a phrase" {
@@ -205,6 +211,19 @@ test "a soft break at either end of a line is only a margin" {
 
 test "a phrase may have a quotation mark at one end, or a # that follows no whitespace" {
   for wording in ["\"Fees\" means", "the “Fees”", "the Parties'", "Order#1", "#9 Law", "a - b"] {
+    expect parse_forbidden("- {wording}").map(phrase => phrase.wording) == [wording]
+  }
+}
+
+test "only the forbidden list refuses a bullet, « » or a closing mark, and only at the ends" {
+  for wording in ["• a", "* a", "«a»", "a,", "a;", "a:", "Acme Inc.", "条。"] {
+    expect parse_forbidden("- {wording}") fails Invalid { line: 1, .. }
+    template = parse_template("> {wording}\nA\n- {wording}\n= {wording}")
+    expect (template.body_openers + template.clauses[0].phrases).map(phrase => phrase.wording)
+      == [wording, wording, wording]
+  }
+
+  for wording in ["a • b", "*a", "«Fees» means", "the «Fees»", "a, b", ".5%", "§ 5", "£5", "a?"] {
     expect parse_forbidden("- {wording}").map(phrase => phrase.wording) == [wording]
   }
 }

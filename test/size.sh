@@ -3,7 +3,7 @@
 set -eu
 
 awk 'BEGIN { for (n = 1; n <= 200; n++) print "Clause " n "\n- Article " n "\n- Section " n }' > template
-awk 'BEGIN { for (n = 1; n <= 2000; n++) print "- banned wording " n "." }' > forbidden
+awk 'BEGIN { for (n = 1; n <= 2000; n++) print "- banned wording " n "!" }' > forbidden
 
 # 100 drafts of about 100 pages each.
 awk 'BEGIN {
@@ -17,7 +17,7 @@ for n in $(seq 99); do cp draft-0 "draft-$n"; done
 [ "$(grep -c ': PASS$' out)" = 100 ]
 
 # One line of 8 MB, with 200,000 problems and every clause missing.
-awk 'BEGIN { for (n = 0; n < 200000; n++) printf "some filler text and BANNED wording 7. " }' > long
+awk 'BEGIN { for (n = 0; n < 200000; n++) printf "some filler text and BANNED wording 7! " }' > long
 code=0
 "$PROGRAM" -t template -f forbidden long > out || code=$?
 [ "$code" = 1 ]
@@ -25,30 +25,30 @@ code=0
 [ "$(grep -c '^    line 1: ' out)" = 200000 ]
 
 # One letter with half a million accents, each after a soft hyphen, and then a forbidden phrase.
-awk 'BEGIN { printf "e"; for (n = 0; n < 500000; n++) printf "\302\255\314\201"; print "\nbanned wording 7." }' > accents
+awk 'BEGIN { printf "e"; for (n = 0; n < 500000; n++) printf "\302\255\314\201"; print "\nbanned wording 7!" }' > accents
 code=0
 "$PROGRAM" -t template -f forbidden accents > out || code=$?
 [ "$code" = 1 ]
-[ "$(tail -n 1 out)" = '    line 2: "«banned wording 7.»"' ]
+[ "$(tail -n 1 out)" = '    line 2: "«banned wording 7!»"' ]
 
 # A phrase with a million invisible characters in the middle.
-awk 'BEGIN { printf "ban"; for (n = 0; n < 1000000; n++) printf "\302\255"; print "ned wording 7." }' > hidden
+awk 'BEGIN { printf "ban"; for (n = 0; n < 1000000; n++) printf "\302\255"; print "ned wording 7!" }' > hidden
 code=0
 "$PROGRAM" -t template -f forbidden hidden > out || code=$?
 [ "$code" = 1 ]
-grep -q '^  forbidden: "banned wording 7."$' out
+grep -q '^  forbidden: "banned wording 7!"$' out
 
 # A million words that are split at a line's end, and then a phrase that's split by as many blank lines.
 awk 'BEGIN {
   for (n = 0; n < 500000; n++) printf "un-\nlim\302\255\nited "
   printf "ban-"
   for (n = 0; n < 1000000; n++) print ""
-  print "ned wording 7."
+  print "ned wording 7!"
 }' > split
 code=0
 "$PROGRAM" -t template -f forbidden split > out || code=$?
 [ "$code" = 1 ]
-[ "$(tail -n 1 out)" = '    line 1000001: "ited «ban- ned wording 7.»"' ]
+[ "$(tail -n 1 out)" = '    line 1000001: "ited «ban- ned wording 7!»"' ]
 
 # A list that's too large to search for is refused, and no draft passes.
 LC_ALL=C awk 'BEGIN {
