@@ -248,6 +248,38 @@ test "a draft in another format isn't checked, but one that only resembles it is
   })
 }
 
+test "a saved web page or email isn't checked, but a memo is" with scenarios {
+  with_tool(() => {
+    page = "<html><body><p>The Client shall pay. It accepts unlimited&nbsp;liability.</p></body></html>\n"
+    write_file("template", "Payment\n- The Client shall pay\n")
+    write_file("forbidden", "- unlimited liability\n")
+    write_file(
+      "archive",
+      "From: <Saved by Blink>\r\nSubject: Draft\r\nMIME-Version: 1.0\r\n"
+        + "Content-Type: text/html\r\n\r\n{page}",
+    )
+    write_file("page", "<!-- saved from url=(0014)about:internet -->\n{page}")
+    write_file(
+      "mail",
+      "From: a@example.com\nMime-Version: 1.0\nContent-Transfer-Encoding: quoted-printable\n\n"
+        + "The Client shall pay.\nunlim=\nited liability\n",
+    )
+    write_file("memo", "From: Acme Ltd\nTo: Globex\n\nThe Client shall pay.\n")
+    write_file("blank", "<Client name>\nThe Client shall pay.\n")
+    write_file("annex", "The Client shall pay.\n\nEach message has the header\nMIME-Version: 1.0\n")
+    expect check_files("-p archive page mail memo blank annex") == CommandResult {
+      ..refusal("3 of 6 couldn't be checked"),
+      stdout: """
+        archive: NOT CHECKED, it isn't plain text in UTF-8, so save it as that
+        page: NOT CHECKED, it isn't plain text in UTF-8, so save it as that
+        mail: NOT CHECKED, it isn't plain text in UTF-8, so save it as that
+        6 drafts: 3 with problems, 3 ready for a lawyer
+
+        """,
+    }
+  })
+}
+
 fn check_texts(template: Str, forbidden: Str, draft: Str) -> CommandResult {
   write_file("template", template)
   write_file("forbidden", forbidden)
