@@ -1,4 +1,5 @@
 // These tests run the real main on a simulated machine.
+import sim
 import server/scenarios { CommandResult, run_command, write_file }
 import ./model
 
@@ -223,6 +224,8 @@ table Opening | text: Str                                    | is_plain: Bool = 
   word_html   | `<html xmlns:o="urn:schemas-microsoft-com:office">`
   old_html    | "<HTML>"
   web_archive | "MIME-Version: 1.0"
+  saved_page  | "<!-- saved from url=(0014)about:internet -->"
+  memo        | "From: Acme Ltd"                             | true
   name        | "<Client's name>"                            | true
   field       | "\{Client}"                                  | true
   percentage  | "% of fees"                                  | true
@@ -245,6 +248,39 @@ test "a draft in another format isn't checked, but one that only resembles it is
           }
       }
     }
+  })
+}
+
+// The lines of a message's header, which may come in any order, and those of a memo.
+table Header | text: Str                           | is_mime: Bool = false {
+  sender     | "From: <Saved by Blink>"
+  subject    | "Subject: Résiliation 条"
+  folded     | "\tby mail.example.com"
+  mention    | "Subject: MIME-Version: 1.0"
+  near_miss  | "MIME-Versions differ"
+  usual      | "MIME-Version: 1.0"                 | true
+  lower      | "mime-version:1.0"                  | true
+  mixed      | "Mime-Version: 1.0 (Mac OS X Mail)" | true
+}
+
+test "a message is told by its header, wherever in it MIME-Version is, and never by its body" (
+  header: List<Header>,
+  body: List<Header>,
+) with scenarios {
+  with_tool(() => {
+    end = sim.one_of(["\n", "\r\n", "\r"])
+    margin = sim.one_of(["", "\u{feff}", "\r\n  ", "\u{a0}\n"])
+    blank = sim.one_of(["", " \t", "\u{a0}"])
+    top = if header.is_empty() { "Term" } else { header.map(line => line.text).join(end) }
+    below = body.map(line => "{line.text}{end}").join("")
+    draft = "{margin}{top}{end}{blank}{end}{below}Term{end}Governing law"
+    write_file("draft", draft)
+    expect check_files("draft").stdout
+      == if header.any(line => line.is_mime) {
+        "draft: NOT CHECKED, it isn't plain text in UTF-8, so save it as that\n"
+      } else {
+        "draft: PASS\n"
+      }
   })
 }
 
