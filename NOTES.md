@@ -38,5 +38,5 @@
 - A phrase may begin with `#`, as in `- #9 Law`. Whatever matches an apostrophe counts as a quotation mark at a phrase's ends, so a phrase between backticks is refused too.
 - The marks that can't end a forbidden phrase include the full-width ones, 、 and 。, and Arabic's comma and semicolon, but not "…". Its « and » may face either way. A bullet is •, ‣, ⁃, ∙, ·, ・, a geometric shape, a dingbat, one of Word's symbol characters, or a `*` with whitespace after it.
 - A draft's problems are listed by kind: a missing start of the body, missing clauses and then order violations, both in the template's order, and then forbidden phrases in the draft's order. A phrase that runs over several lines has the number of its first.
-- A file with a NUL in it isn't plain text, and is refused like one that isn't UTF-8. So is one that begins as RTF, PDF, PostScript, XML, HTML or a web archive does, whatever its name.
+- A file with a NUL in it isn't plain text, and is refused like one that isn't UTF-8. So is one that begins as RTF, PDF, PostScript, XML or HTML does, or with `<!--`, whatever its name. So is one whose first paragraph has a line that begins with `MIME-Version:`, in any case. That paragraph starts after any whitespace, and ends at a line that has only whitespace. All this goes for the two lists too.
 - `--problems-only` may be given twice, which changes nothing. If a report can't be printed, no line counts the batch, and if that line can't be, the exit code is 2.

@@ -17,7 +17,7 @@ Checks contract drafts against the firm's template. A draft passes if it has eve
       forbidden: "at the Supplier's sole discretion"
         line 18: "Prices may change «at the Supplier’s sole discretion»."
 
-It exits with 0 if every draft passes, 1 if any has a problem, and 2 if something couldn't be checked. All files must be plain text in UTF-8. A draft in another encoding, or in a format such as Word, RTF, PDF or HTML, or one that can't be read, is listed as `NOT CHECKED`, and the others are still checked.
+It exits with 0 if every draft passes, 1 if any has a problem, and 2 if something couldn't be checked. All files must be plain text in UTF-8. A draft that can't be read, isn't valid UTF-8, or is recognized as another format is listed as `NOT CHECKED`, and the others are still checked. The formats include Word, RTF, PDF, HTML, a web archive and a saved email.
 
 ## Showing only the problems
 With `--problems-only`, or `-p`, the drafts that pass are left out, and a last line counts the batch:
@@ -120,7 +120,7 @@ The proofs cover runs that finish, and don't rule out a crash. They rely on what
 - Headings: where lines begin and end, labels, what may follow, and page numbers (src/headings.stet).
 - The report's wording, and all that's inside an entry: its names, and which words it quotes and gives a line for. That includes quoting the shorter of a clause's phrases if two start together.
 - The wording of the line that counts the batch, and its number of drafts "with problems", which is the drafts less the passes.
-- Reading the options, the drafts and the two lists, and handing those lists to the checker. That includes refusing a second list, a slip in a list, or a file that isn't plain text in UTF-8. Other formats are recognized only by how they begin.
+- Reading the options, the drafts and the two lists, and handing those lists to the checker. That includes refusing a second list, a slip in a list, or a file that isn't plain text in UTF-8. Other formats are recognized only by how they begin, or by their first paragraph.
 - Whether an exit code other than 0 is 1 or 2.
 
 The tests compare the command's whole output with a slow model (src/model.tests), on generated drafts that have labels, page numbers, curly quotes, odd apostrophes, dashes, split words, dotted numbers, invisible characters, separate accents, ß and each kind of line ending. Folding is also tried on every character up to U+1FFFF. The scripts in test/ run the built program on real files and on very large ones.

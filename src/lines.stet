@@ -48,3 +48,11 @@ pub fn Lines.number_at(self, offset: Size) -> Int {
 pub fn split(text: Str) -> List<Text> {
   text.replace("\r\n", "\n").replace("\r", "\n").lines().map(line => copy line)
 }
+
+const endings = ascii_set("\r\n")
+
+// Returns the first line without its ending, and all that's below it.
+pub fn cut_first(text: Str) -> (Str, Str) {
+  (line, some(rest)) = text.cut_in(endings) else return (text, "")
+  (line, if text[line.size] == '\r' { rest.trim_prefix("\n") } else { rest })
+}

@@ -4,3 +4,11 @@ test "each kind of line ending counts once" {
   expect List.filled_by(text.size, at => lines.number_at(at)) == [1, 1, 2, 2, 2, 3, 3, 4, 4, 5, 6]
   expect split(text) == ["a", "b", "c", "d", "", "e"]
 }
+
+test cut_first {
+  ""         => ("", "")
+  "a"        => ("a", "")
+  "a\n\nb"   => ("a", "\nb")
+  "a\r\n\nb" => ("a", "\nb")
+  "a\r\rb"   => ("a", "\rb")
+}

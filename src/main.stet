@@ -4,8 +4,10 @@
 import cli
 import io
 import system
+import unicode
 import ./checker { Checker }
 import ./folding
+import ./lines
 import ./policy { Policy }
 import ./report
 
@@ -30,7 +32,7 @@ type Unreadable { reason: Text }
 type BadPolicy { message: LogLine }
 type Outcome = passed | failed | not_checked
 
-// How RTF, PDF, PostScript, XML, HTML and a web archive begin, in lower case.
+// How RTF, PDF, PostScript, XML and HTML begin, in lower case.
 const markup_openings: List<Text> = [
   "\{\\rtf",
   "%pdf-",
@@ -38,12 +40,28 @@ const markup_openings: List<Text> = [
   "<?xml",
   "<!doctype",
   "<html",
-  "mime-version:",
+  "<!--",
 ]
+
+fn begins_in_any_case(text: Str, opening: Str) -> Bool {
+  text.first_bytes(opening.size).equals_no_case_ascii(opening)
+}
+
+// Whether the first paragraph is the header of an email or a web archive. Its lines may come in any
+// order.
+fn has_mime_header(text: Str) -> Bool {
+  var rest = unicode.trim(text)
+  loop {
+    (line, below) = lines.cut_first(rest)
+    if unicode.trim(line).is_empty() { return false }
+    if begins_in_any_case(line, "mime-version:") { return true }
+    rest = below
+  }
+}
 
 fn is_markup(text: Str) -> Bool {
   opening = text.trim_prefix("\u{feff}").trim_start()
-  markup_openings.any(known => opening.first_bytes(known.size).equals_no_case_ascii(known))
+  markup_openings.any(known => begins_in_any_case(opening, known)) or has_mime_header(opening)
 }
 
 // Another encoding or format is refused, since a phrase that's misread would be missed silently.
