@@ -378,6 +378,27 @@ test "a clause isn't found inside a longer word or number" with scenarios {
   })
 }
 
+test "a clause isn't placed on part of a number that has commas, or Thai digits" with scenarios {
+  with_tool(() => {
+    template = "Cap\n- capped at £1,000\nVolume\n- 500 units\nScope\n- ข้อ ๑\nNotice\n- ๕ วัน\n"
+    larger = "Loss is capped at £1,000,000.\nBuy 1,500 units.\nข้อ ๑๒\n๑๕ วัน\n"
+    expect check_texts(template, "", larger) == failure("""
+      draft: FAIL, 4 problems
+        missing: "Cap"
+          looked for "capped at £1,000"
+        missing: "Volume"
+          looked for "500 units"
+        missing: "Scope"
+          looked for "ข้อ ๑"
+        missing: "Notice"
+          looked for "๕ วัน"
+      """)
+
+    sound = "Loss is capped at £1,000, in all.\nIn year 1, 500 units.\nข้อ ๑\nภายใน๕ วันทำการ\n"
+    expect check_texts(template, "", sound) == CommandResult { stdout: "draft: PASS\n" }
+  })
+}
+
 test "any other dash or dot ends a word, and a template may have comments" with scenarios {
   with_tool(() => {
     template = """
