@@ -194,6 +194,39 @@ test "all that Unicode calls a dash matches a hyphen" {
   }
 }
 
+// Returns how many places inside a text a clause's phrase could start or end at.
+fn word_breaks(text: Str) -> Int {
+  folded = fold(text)
+  var breaks = 0
+  for end in 1..folded.text.size {
+    if folded.is_whole_words(Span { start: 0, end }) { breaks += 1 }
+  }
+
+  breaks
+}
+
+test "a number in any script's digits is never split, but whitespace ends it" {
+  for digit in chars_with("Nd") {
+    for (left, right) in [(digit, digit), (digit, '1'), ('1', digit)] {
+      for between in ["", "\u{200b}", ".", ",", "\u{ad},\u{200b}", "\u{66b}", "\u{66c}"] {
+        expect word_breaks("{left}{left}{between}{right}{between}{right}") == 0
+      }
+
+      for between in [" ", "\n", "\u{200b}\u{a0}", ", ", " ,", ",\n", ". ", ",,", ";"] {
+        expect word_breaks("{left}{between}{right}") > 0
+      }
+    }
+
+    expect word_breaks("{digit},a") == 2 and word_breaks("a,{digit}") == 2
+    expect word_breaks("ก{digit}ก") == 2
+  }
+}
+
+test "a full-width comma or dot is only part of a number that's in full-width digits" {
+  expect word_breaks("１，５００．５") == 0
+  expect word_breaks("100，30") == 2
+}
+
 test "only a single dash between two letters is left out" {
   expect key_of("a-b - c\n–\nd") == "abcd"
   expect key_of("-a--b - - c-1-d.-e-") == "-a--b--c-1-d.-e-"

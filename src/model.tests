@@ -21,6 +21,7 @@ pub table Piece  | written: Str     | reads: Str | joined: Str? = none {
   e_then_accent  | "e\u{301}"       | "é"        | "é"
   e_kept_apart   | "E\u{ad}\u{301}" | "é"
   digit          | "1"              | "1"
+  thai_digit     | "๑"              | "๑"
   ideograph      | "条"             | "条"
   space          | " "              | " "
   tab            | "\t"             | " "
@@ -29,6 +30,7 @@ pub table Piece  | written: Str     | reads: Str | joined: Str? = none {
   cr             | "\r"             | " "
   cr_lf          | "\r\n"           | " "
   stop           | "."              | "."
+  comma          | ","              | ","
   ellipsis       | "…"              | "…"
   colon          | ":"              | ":"
   open           | "("              | "("
@@ -72,6 +74,9 @@ pub table Wording | written: Str | reads: Str {
   bracketed       | "1)"         | "1)"
   fraction        | ".1"         | ".1"
   decimal         | "1.1"        | "1.1"
+  grouped         | "1,1"        | "1,1"
+  last_group      | ",1"         | ",1"
+  thai_number     | "๑"          | "๑"
   ideograph       | "条"         | "条"
 }
 
@@ -94,6 +99,7 @@ const title_numerals: List<List<Piece>> = [
   [],
   [:digit],
   [:digit, :stop, :digit],
+  [:thai_digit],
   [:capital_b],
   [:i, :zero_width, :i],
   [:open, :a, :close],
@@ -218,6 +224,8 @@ pub fn is_letter(piece: Piece?) -> Bool {
   piece?.reads is some("a" | "b" | "s" | "ss" | "i" | "p" | "r" | "t" | "e" | "é" | "条")
 }
 
+fn is_digit(piece: Piece?) -> Bool { piece is some(:digit | :thai_digit) }
+
 fn shown_before(draft: [Piece], at: Size) -> Piece? {
   draft[..at].last_where(piece => piece.reads != "")
 }
@@ -262,20 +270,28 @@ fn is_in_word(readings: [Reading], at: Int) -> Bool {
   readings.get(at)?.c is some('a'..='z' | 'é' | '1')
 }
 
-// Whether the reading is a hyphen that's directly between two letters, or a dot between two digits.
+// Whether the reading is a hyphen that's directly between two letters, or a dot or a comma between
+// two digits.
 fn is_joiner(draft: [Piece], readings: [Reading], at: Int) -> Bool {
   piece = readings.get(at)?.piece else return false
   (before, after) =
     (shown_before(draft, piece), draft[piece + 1..].first_where(later => later.reads != ""))
   match draft[piece] {
     :hyphen => is_letter(before) and is_letter(after)
-    :stop => before == Piece.digit and after == Piece.digit
+    :stop | :comma => is_digit(before) and is_digit(after)
     else => false
   }
 }
 
+// Whether the reading is a digit that comes directly after another.
+fn continues_digits(draft: [Piece], readings: [Reading], at: Int) -> Bool {
+  piece = readings.get(at)?.piece else return false
+  is_digit(draft[piece]) and is_digit(shown_before(draft, piece))
+}
+
 fn splits_word(draft: [Piece], readings: [Reading], at: Int) -> Bool {
   (is_in_word(readings, at - 1) and is_in_word(readings, at))
+    or continues_digits(draft, readings, at)
     or is_joiner(draft, readings, at - 1)
     or is_joiner(draft, readings, at)
 }
@@ -320,7 +336,7 @@ pub fn occurrences(draft: [Piece], wordings: [Wording]) -> List<Occurrence> {
 }
 
 fn is_number(text: Str) -> Bool {
-  text.split('.').all(part => not part.is_blank() and part.trim().chars.all(c => c == '1'))
+  text.split('.').all(part => not part.is_blank() and part.trim().chars.all(c => c is '1' | '๑'))
 }
 
 fn is_letters(text: Str) -> Bool {
@@ -345,8 +361,8 @@ fn is_label(text: Str) -> Bool {
 fn ends_in_page_number(line: [Piece]) -> Bool {
   var rest = line.filter(piece => piece.reads != ""), run = List<Piece>()
   while rest.last()?.reads == " " { _ = rest.pop() }
-  if rest.last() != Piece.digit { return false }
-  while rest.last() == Piece.digit { _ = rest.pop() }
+  if not is_digit(rest.last()) { return false }
+  while is_digit(rest.last()) { _ = rest.pop() }
   while rest.pop() is some(piece) and piece.reads is "." | "…" | " " { run.push(piece) }
   run.size >= 3 or run.has(:tab) or run.has(:ellipsis)
 }
