@@ -14,7 +14,7 @@
 8. No list that I name is left out of the check. A command with a second template or forbidden list is refused, and checks nothing.
 9. A report lists each problem once, and its heading says how many there are.
 10. Hyphenating a word of a draft at a line's end, between two letters, never changes which problems are found.
-11. A clause is never placed on part of a word, of a hyphenated word or of a number such as 1.2.
+11. A clause is never placed on part of a word, of a hyphenated word or of a number such as 1.2 or 1,500, in any script's digits.
 12. A heading never places a clause in running text or on a line that ends in a page number, and no phrase places one before the body.
 13. `--problems-only` never changes which problems a draft has, how they're worded, or the exit code. It hides only the drafts that pass, and only those are counted as ready for a lawyer.
 
@@ -27,7 +27,8 @@
 - If a heading wraps, only its last line is looked at for a page number. A heading's own last digits can be one, so "= Schedule 1" doesn't count where a tab comes before the 1.
 - A forbidden phrase that's listed twice is reported once for each occurrence. The forbidden list may be empty, but a template may not, and no two of its clauses may have the same name. A dash is enough to tell two names apart.
 - A phrase's case is ignored by Unicode's default rules, so ß matches ss, and the Turkish İ and ı don't match i.
-- A space beside punctuation is ignored between digits too, so "1. 2" matches "1.2".
+- A space beside punctuation is ignored between digits too, so "1. 2" matches "1.2", and "1, 500" matches "1,500". Whitespace between two Thai digits is ignored too, but a clause's phrase may start or end there.
+- Arabic's decimal and thousands separators join two digits as a dot does. A full-width dot or comma only joins two full-width digits.
 - Low quotes such as „ count as curly quotes, but « and » don't. The control character U+001E, which is Word's non-breaking hyphen, counts as a dash.
 - The hyphens that make one word of two are `-`, U+2010, U+2011 and U+001E. After one that ends a line, blank lines don't end the word.
 - In a script without spaces, such as Chinese or Thai, a clause's phrase may start or end at any letter. A hyphen in the middle of a line stops that, but one at a line's end doesn't, because of rule 10.

@@ -65,7 +65,8 @@ All that follows the `-`, `=` or `>` is the phrase. A slip that would turn a che
 - Case is ignored. Any run of whitespace, line breaks included, counts as one space between two words. Beside punctuation, or in a script without spaces such as Chinese, it's ignored.
 - A single dash between two letters makes no difference, even with whitespace beside it. So "non-compete", "noncompete" and "non – compete" find each other, and count as one if several are listed, and "unlimited" is found where a line ends after "unlim-". That also means that "re-sign" matches "resign". A soft hyphen that ends a line between two letters counts as a hyphen. A dash doesn't match a space, so list both "third party" and "third-party".
 - Curly quotes match straight ones, ´, ʼ and the backtick match an apostrophe, and dashes match hyphens. Invisible characters, such as control characters and other soft hyphens, are ignored. Accents count.
-- A clause's phrase has to be whole words. A hyphen that comes directly after a letter makes one word of two, if a letter comes directly after it or first after the line's end. So does a dot that's directly between two digits. So "Exclusive licence" isn't found in "Non-exclusive licence", nor "Section 1" in "Section 1.2". That also means that "V-PAYMENT" is one word, in which "Payment" isn't found. Any other dash or dot ends a word, as in "Term—This", "Term - This", "5-Term" and "Section 1. 2 copies".
+- A clause's phrase has to be whole words. A hyphen that comes directly after a letter makes one word of two, if a letter comes directly after it or first after the line's end. So "Exclusive licence" isn't found in "Non-exclusive licence". That also means that "V-PAYMENT" is one word, in which "Payment" isn't found. Any other dash ends a word, as in "Term—This", "Term - This" and "5-Term".
+- Nor can a clause's phrase start or end between two digits, in any script, and a dot or a comma that's directly between two digits joins them. So "Section 1" isn't found in "Section 1.2", nor "500 units" in "1,500 units". They are found in "Section 1. 2 copies" and "1, 500 units".
 
 ## Where a heading counts
 A heading matches like any clause's phrase, but has to be one of these:

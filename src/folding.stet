@@ -13,12 +13,12 @@ pub type Folded {
   pub readonly text: Text,
   // For each byte of `text`, where the letter that it came from starts in `source`.
   origins: List<Size>,
-  // Where `text` alone doesn't show whether a word goes on, in increasing order.
+  // In increasing order.
   seams: List<Seam>,
 }
 
-// An offset in a folded text where a dash was left out, or beside the dot in a number.
-data Seam { at: Size, is_dash: Bool, is_inside_word: Bool }
+// An offset in a folded text where a dash was left out.
+data Seam { at: Size, is_inside_word: Bool }
 
 const word_hyphen = '\u{1e}'  // Word's non-breaking hyphen, which is a control character
 const soft_hyphen = '\u{ad}'
@@ -58,21 +58,15 @@ pub fn fold(original: Str) -> Folded {
     if c.is_space() {
       if not ends_with_separator(text) { text.push(' ') }
     } else if is_lone_ascii or not is_invisible(c) {
-      // What a space, a dash or a dot means is only known once the next character is.
-      if text.bytes.last() is some(' ' | '-' | '.') {
+      // What a space or a dash means is only known once the next character is.
+      if text.bytes.last() is some(' ' | '-') {
         last = text.size - 1
-        if text[last] == '.' {
-          if unicode.is_digit(c) and dot_touches_digit(source, origins, at) {
-            for side in [last, last + 1] {
-              seams.push(Seam { at: side, is_dash: false, is_inside_word: true })
-            }
-          }
-        } else if text[last] == ' ' and not joins_into_words(c) {
+        if text[last] == ' ' and not joins_into_words(c) {
           _ = text.pop()
         } else if dash_to_leave_out(source, text, origins, at) is some(dash) {
           _ = text.pop()
           if dash is not :hyphenates {
-            seams.push(Seam { at: last, is_dash: true, is_inside_word: dash is :joins })
+            seams.push(Seam { at: last, is_inside_word: dash is :joins })
           }
         }
 
@@ -135,13 +129,6 @@ fn dash_between(source: Str, left: Size, at: Size) -> Dash? {
 
   if gap.chars.any(is_dash) { return :separates }
   if ends_line and touching.chars.any(c => c == soft_hyphen) { :hyphenates } else { none }
-}
-
-// Whether the dot that was folded last follows a digit, with no whitespace from there to `at`.
-fn dot_touches_digit(source: Str, origins: [Size], at: Size) -> Bool {
-  [.., left, _] = origins else return false
-  (before, _) = letter_at(source, left)
-  unicode.is_digit(before) and not source[left..at].chars.any(c => c.is_space())
 }
 
 // Unicode files one of the apostrophes under the letters.
@@ -229,8 +216,33 @@ fn Folded.is_inside_word(self, at: Size) -> Bool {
     return next.is_inside_word
   }
 
-  joins_into_words(left) and joins_into_words(right)
+  (joins_into_words(left) and joins_into_words(right))
+    or (@touching(at, at) is some((first, second)) and are_digits(first, second))
+    or @is_joiner(left, at - left.utf8_size())
+    or @is_joiner(right, at)
 }
+
+// Whether the mark at this offset of `text` makes one number of what's on its two sides.
+fn Folded.is_joiner(self, mark: Char, at: Size) -> Bool {
+  (before, after) = @touching(at, at + mark.utf8_size()) else return false
+  match mark {
+    '.' | ',' | '\u{66b}' | '\u{66c}' => are_digits(before, after)  // The last two are Arabic's.
+
+    // Between other digits these only divide a sentence, since no space is written after them.
+    '．' | '，' => before is '０'..='９' and after is '０'..='９'
+    else => false
+  }
+}
+
+// Returns the first characters of the letters just before `start` and at `end` in `text`, unless
+// whitespace comes between them. Only the source shows that, since folding may have dropped it.
+fn Folded.touching(self, start: Size, end: Size) -> (Char, Char)? {
+  (left, right) = (try @origins.get(start - 1), try @origins.get(end))
+  if @source[left..right].chars.any(c => c.is_space()) { return none }
+  (letter_at(@source, left).0, letter_at(@source, right).0)
+}
+
+fn are_digits(a: Char, b: Char) -> Bool { unicode.is_digit(a) and unicode.is_digit(b) }
 
 // In a script that's written without spaces, a word may begin at any letter.
 fn joins_into_words(c: Char) -> Bool {
@@ -244,12 +256,8 @@ fn joins_into_words(c: Char) -> Bool {
 // Returns the first offset of `text` in `from..to` where a dash was left out. A hyphen that only
 // splits a word at a line's end isn't one.
 pub fn Folded.first_dash(self, from: Size, to: Size) -> Size? {
-  for seam in @seams[@seams.partition_point(seam => seam.at < from)..] {
-    if seam.at >= to { break }
-    if seam.is_dash { return seam.at }
-  }
-
-  none
+  next = try @seams.get(@seams.partition_point(seam => seam.at < from))
+  if next.at < to { next.at } else { none }
 }
 
 // A line of the source. If it ends in a hyphenated word, it goes on with the rest of that word.

@@ -100,6 +100,7 @@ const title_numerals: List<List<Piece>> = [
   [:digit],
   [:digit, :stop, :digit],
   [:thai_digit],
+  [:digit, :space, :thai_digit],
   [:capital_b],
   [:i, :zero_width, :i],
   [:open, :a, :close],
@@ -335,8 +336,10 @@ pub fn occurrences(draft: [Piece], wordings: [Wording]) -> List<Occurrence> {
   found
 }
 
+// Whitespace beside a Thai digit is ignored, as it is anywhere in a script without spaces.
 fn is_number(text: Str) -> Bool {
-  text.split('.').all(part => not part.is_blank() and part.trim().chars.all(c => c is '1' | '๑'))
+  joined = squeezed(text).replace(" ๑", "๑").replace("๑ ", "๑")
+  joined.split('.').all(part => not part.is_blank() and part.trim().chars.all(c => c is '1' | '๑'))
 }
 
 fn is_letters(text: Str) -> Bool {
