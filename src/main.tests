@@ -399,6 +399,24 @@ test "a clause isn't placed on part of a number that has commas, or Thai digits"
   })
 }
 
+test "a clause isn't placed on part of a word that has an apostrophe" with scenarios {
+  with_tool(() => {
+    template = "Term\n- Term\nExit\n- The Client can\nSole rights\n- exclusivité\n"
+    opposite = "The 'Term' is a year.\nThe Client can’t terminate.\nIl a l'exclusivité.\n"
+    expect check_texts(template, "", opposite) == failure("""
+      draft: FAIL, 2 problems
+        missing: "Exit"
+          looked for "The Client can"
+        missing: "Sole rights"
+          looked for "exclusivité"
+      """)
+
+    sound = "The Client can't assign.\nThe 'Term' is a year.\nThe Client can terminate.\n"
+      + "Sans exclusivité.\n"
+    expect check_texts(template, "", sound) == CommandResult { stdout: "draft: PASS\n" }
+  })
+}
+
 test "any other dash or dot ends a word, and a template may have comments" with scenarios {
   with_tool(() => {
     template = """
