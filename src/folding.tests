@@ -227,6 +227,44 @@ test "a full-width comma or dot is only part of a number that's in full-width di
   expect word_breaks("100，30") == 2
 }
 
+test "any apostrophe makes one word of two, but only directly between two letters" {
+  for mark in "'‘’‚‛´\u{2bc}`′＇\u{55a}".chars {
+    for (left, right) in [
+      ("can", "t"),
+      ("L", "É"),
+      ("п", "ять"),
+      ("कि", "ताब"),
+      ("J\u{30c}", "ß"),
+    ] {
+      expect word_breaks("{left}{mark}{right}") == 0
+      expect word_breaks("{left}\u{200b}{mark}\u{ad}{right}") == 0
+      for between in ["{mark} ", " {mark}", "{mark}\n", "\n{mark}"] {
+        expect word_breaks("{left}{between}{right}") == 2
+      }
+
+      expect word_breaks("{left}{mark}{mark}{right}") == 3
+      expect word_breaks("{left}{mark}1") == 2 and word_breaks("1{mark}{right}") == 2
+    }
+  }
+}
+
+test "an apostrophe joins every letter, except in a script without spaces" {
+  set_time_limit(120s)
+
+  var unspaced = Set<Char>()
+  for script in ["Han", "Hiragana", "Katakana", "Thai", "Lao", "Khmer", "Myanmar"] {
+    unspaced.extend(chars_with("scx={script}"))
+  }
+
+  for letter in chars_with("L") {
+    // The planes above have only ideographs.
+    if Int(letter) >= 0x20000 or not begins_letter(letter) or is_invisible(letter) { continue }
+    is_found = unspaced.has(letter)
+    expect has_whole("qq'{letter}", "qq") == is_found
+    expect has_whole("{letter}'qq", "qq") == is_found
+  }
+}
+
 test "only a single dash between two letters is left out" {
   expect key_of("a-b - c\n–\nd") == "abcd"
   expect key_of("-a--b - - c-1-d.-e-") == "-a--b--c-1-d.-e-"

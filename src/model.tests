@@ -271,8 +271,8 @@ fn is_in_word(readings: [Reading], at: Int) -> Bool {
   readings.get(at)?.c is some('a'..='z' | 'é' | '1')
 }
 
-// Whether the reading is a hyphen that's directly between two letters, or a dot or a comma between
-// two digits.
+// Whether the reading is a hyphen that's directly between two letters, an apostrophe between two
+// that aren't Chinese, or a dot or a comma between two digits.
 fn is_joiner(draft: [Piece], readings: [Reading], at: Int) -> Bool {
   piece = readings.get(at)?.piece else return false
   (before, after) =
@@ -280,7 +280,8 @@ fn is_joiner(draft: [Piece], readings: [Reading], at: Int) -> Bool {
   match draft[piece] {
     :hyphen => is_letter(before) and is_letter(after)
     :stop | :comma => is_digit(before) and is_digit(after)
-    else => false
+    else => draft[piece].reads == "'"
+      and [before, after].all(side => is_letter(side) and side != Piece.ideograph)
   }
 }
 
