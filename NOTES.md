@@ -14,7 +14,7 @@
 8. No list that I name is left out of the check. A command with a second template or forbidden list is refused, and checks nothing.
 9. A report lists each problem once, and its heading says how many there are.
 10. Hyphenating a word of a draft at a line's end, between two letters, never changes which problems are found.
-11. A clause is never placed on part of a word, of a hyphenated word or of a number such as 1.2 or 1,500, in any script's digits.
+11. A clause is never placed on part of a word, even one with a hyphen or an apostrophe such as "can't", or of a number such as 1.2 or 1,500, in any script's digits.
 12. A heading never places a clause in running text or on a line that ends in a page number, and no phrase places one before the body.
 13. `--problems-only` never changes which problems a draft has, how they're worded, or the exit code. It hides only the drafts that pass, and only those are counted as ready for a lawyer.
 
@@ -32,6 +32,7 @@
 - Low quotes such as „ count as curly quotes, but « and » don't. The control character U+001E, which is Word's non-breaking hyphen, counts as a dash.
 - The hyphens that make one word of two are `-`, U+2010, U+2011 and U+001E. After one that ends a line, blank lines don't end the word.
 - In a script without spaces, such as Chinese or Thai, a clause's phrase may start or end at any letter. A hyphen in the middle of a line stops that, but one at a line's end doesn't, because of rule 10.
+- An apostrophe only makes one word of two if neither letter is from such a script. A prime (′) and the full-width and Armenian apostrophes do that too, though they don't match `'`.
 - A soft hyphen at a line's end only counts as a hyphen if it comes directly after the letter. Word's optional hyphen, U+001F, is ignored like any control character.
 - A line ends with LF, CR LF or a lone CR. A soft line break or a page break is only whitespace in a draft, and a list with one in the middle of a line is refused.
 - A phrase can't begin with a dash, so a list with `-- PHRASE` or a divider such as `-----` is refused. Nor is `# -----` or `# =====` a phrase that's commented out. After a dash, a phrase may begin with `=` or `>`.

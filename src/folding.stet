@@ -222,10 +222,12 @@ fn Folded.is_inside_word(self, at: Size) -> Bool {
     or @is_joiner(right, at)
 }
 
-// Whether the mark at this offset of `text` makes one number of what's on its two sides.
+// Whether the mark at this offset of `text` makes one word or number of what's on its two sides.
 fn Folded.is_joiner(self, mark: Char, at: Size) -> Bool {
   (before, after) = @touching(at, at + mark.utf8_size()) else return false
   match mark {
+    // The others are a prime, and the full-width and Armenian apostrophes, which aren't made plain.
+    '\'' | '′' | '＇' | '\u{55a}' => is_spaced_letter(before) and is_spaced_letter(after)
     '.' | ',' | '\u{66b}' | '\u{66c}' => are_digits(before, after)  // The last two are Arabic's.
 
     // Between other digits these only divide a sentence, since no space is written after them.
@@ -244,13 +246,22 @@ fn Folded.touching(self, start: Size, end: Size) -> (Char, Char)? {
 
 fn are_digits(a: Char, b: Char) -> Bool { unicode.is_digit(a) and unicode.is_digit(b) }
 
+// Unicode gives no script to the letters that Chinese and Japanese scripts share, such as ー.
+fn is_spaced_letter(c: Char) -> Bool {
+  begins_letter(c) and not has_unspaced_script(c) and c is not '〆'..='ー' | 'ｰ'..='ﾟ'
+}
+
+fn has_unspaced_script(c: Char) -> Bool {
+  unicode.script(c) is :han | :hiragana | :katakana | :thai | :lao | :khmer | :myanmar
+}
+
 // In a script that's written without spaces, a word may begin at any letter.
 fn joins_into_words(c: Char) -> Bool {
   if c is 'a'..='z' { return true }  // This only saves time.
 
   (is_letter(c) or unicode.is_digit(c) or is_mark(c))
     and c != 'ŉ'  // It begins with an apostrophe.
-    and unicode.script(c) is not :han | :hiragana | :katakana | :thai | :lao | :khmer | :myanmar
+    and not has_unspaced_script(c)
 }
 
 // Returns the first offset of `text` in `from..to` where a dash was left out. A hyphen that only
