@@ -341,6 +341,44 @@ test "a word that's split at a line's end hides no phrase" with scenarios {
   })
 }
 
+test "Word's optional hyphen, a page break or a soft line break hides no phrase" with scenarios {
+  with_tool(() => {
+    (template, forbidden) = ("Payment\n- The Client shall pay\n", "- unlimited liability\n")
+    optional = "The Client shall pay.\nIt has unlim\u{1f}\nited liability.\n"
+    expect check_texts(template, forbidden, optional) == failure("""
+      draft: FAIL, 1 problem
+        forbidden: "unlimited liability"
+          line 2: "It has «unlim\u{fffd} ited liability»."
+      """)
+
+    broken = "The Client shall pay.\nIt has unlim\u{ad}\u{c}ited liability.\n"
+      + "We have unlim\u{ad}\u{b}ited liability.\n"
+    expect check_texts(template, forbidden, broken) == failure("""
+      draft: FAIL, 2 problems
+        forbidden: "unlimited liability"
+          line 2: "It has «unlim\u{ad} ited liability»."
+        forbidden: "unlimited liability"
+          line 3: "We have «unlim\u{ad} ited liability»."
+      """)
+  })
+}
+
+test "a word that's split in those ways is still one word to a clause" with scenarios {
+  with_tool(() => {
+    template = "Licence\n- Exclusive licence\n"
+    for draft in ["A non-\u{c}exclusive licence.\n", "A non\u{1f}\nexclusive licence.\n"] {
+      expect check_texts(template, "", draft) == failure("""
+        draft: FAIL, 1 problem
+          missing: "Licence"
+            looked for "Exclusive licence"
+        """)
+    }
+
+    expect check_texts(template, "", "An exclu\u{1f}\nsive licence.\n")
+      == CommandResult { stdout: "draft: PASS\n" }
+  })
+}
+
 test "a dash between two letters makes no difference, but isn't a space" with scenarios {
   with_tool(() => {
     draft = "Fees and Pay\u{ad}\nment\nNo noncompete.\nNo non – compete.\nNo non-com-\r\npete.\n"
