@@ -217,9 +217,12 @@ table Hyphen   | text: Str {
   non_breaking | "\u{2011}"
   word         | "\u{1e}"
   soft         | "\u{ad}"
+  optional     | "\u{1f}"
 }
 
-const line_breaks: List<Text> = ["\n", "\r", " \r\n    ", "\n\n\u{c}", "\u{200b}\n"]
+// Each character after which Unicode requires a new line, and some runs of them.
+const line_breaks: List<Text> = ["\n", "\r", "\u{b}", "\u{c}", "\u{85}", "\u{2028}", "\u{2029}"]
+  + [" \r\n    ", "\n\n\u{c}", "\u{200b}\n", " \u{c}\t"]
 
 // Returns what's wrong with a draft, without where it is.
 fn problems(findings: Checked) -> (List<Size>, List<Violation>, List<Size>) {
@@ -290,9 +293,7 @@ test "only a hyphen that touches a letter on each side, or ends a line, makes on
         expect_parts(left, " {hyphen.text}{after}", right, true)
       }
 
-      for space in [" ", "\u{a0}", "\u{c}"] {
-        expect_parts(left, "{hyphen.text}{space}", right, true)
-      }
+      for space in [" ", "\u{a0}", "\t"] { expect_parts(left, "{hyphen.text}{space}", right, true) }
     }
 
     for dashes in ["–", "—", "\u{2212}", "\u{ff0d}", "--", "-—"] {

@@ -4,49 +4,52 @@
 import sim
 
 // What drafts are made of. `joined` is given if it differs: the piece with its accent joined on.
-pub table Piece  | written: Str     | reads: Str | joined: Str? = none {
-  a              | "a"              | "a"
-  capital_a      | "A"              | "a"
-  b              | "b"              | "b"
-  capital_b      | "B"              | "b"
-  s              | "s"              | "s"
-  sharp_s        | "ß"              | "ss"
-  i              | "I"              | "i"
-  p              | "P"              | "p"
-  r              | "r"              | "r"
-  t              | "t"              | "t"
-  plain_e        | "e"              | "e"
-  e              | "é"              | "é"
-  capital_e      | "É"              | "é"
-  e_then_accent  | "e\u{301}"       | "é"        | "é"
-  e_kept_apart   | "E\u{ad}\u{301}" | "é"
-  digit          | "1"              | "1"
-  thai_digit     | "๑"              | "๑"
-  ideograph      | "条"             | "条"
-  space          | " "              | " "
-  tab            | "\t"             | " "
-  no_break_space | "\u{a0}"         | " "
-  lf             | "\n"             | " "
-  cr             | "\r"             | " "
-  cr_lf          | "\r\n"           | " "
-  stop           | "."              | "."
-  comma          | ","              | ","
-  ellipsis       | "…"              | "…"
-  colon          | ":"              | ":"
-  open           | "("              | "("
-  close          | ")"              | ")"
-  section        | "§"              | "§"
-  apostrophe     | "'"              | "'"
-  curly_single   | "\u{2019}"       | "'"
-  acute          | "´"              | "'"
-  modifier       | "\u{2bc}"        | "'"
-  backtick       | "`"              | "'"
-  quote          | "\""             | "\""
-  curly_double   | "\u{201c}"       | "\""
-  hyphen         | "-"              | "-"
-  dash           | "\u{2013}"       | "-"
-  soft_hyphen    | "\u{ad}"         | ""
-  zero_width     | "\u{200b}"       | ""
+pub table Piece   | written: Str     | reads: Str | joined: Str? = none {
+  a               | "a"              | "a"
+  capital_a       | "A"              | "a"
+  b               | "b"              | "b"
+  capital_b       | "B"              | "b"
+  s               | "s"              | "s"
+  sharp_s         | "ß"              | "ss"
+  i               | "I"              | "i"
+  p               | "P"              | "p"
+  r               | "r"              | "r"
+  t               | "t"              | "t"
+  plain_e         | "e"              | "e"
+  e               | "é"              | "é"
+  capital_e       | "É"              | "é"
+  e_then_accent   | "e\u{301}"       | "é"        | "é"
+  e_kept_apart    | "E\u{ad}\u{301}" | "é"
+  digit           | "1"              | "1"
+  thai_digit      | "๑"              | "๑"
+  ideograph       | "条"             | "条"
+  space           | " "              | " "
+  tab             | "\t"             | " "
+  no_break_space  | "\u{a0}"         | " "
+  lf              | "\n"             | " "
+  cr              | "\r"             | " "
+  cr_lf           | "\r\n"           | " "
+  page_break      | "\u{c}"          | " "
+  soft_break      | "\u{b}"          | " "
+  stop            | "."              | "."
+  comma           | ","              | ","
+  ellipsis        | "…"              | "…"
+  colon           | ":"              | ":"
+  open            | "("              | "("
+  close           | ")"              | ")"
+  section         | "§"              | "§"
+  apostrophe      | "'"              | "'"
+  curly_single    | "\u{2019}"       | "'"
+  acute           | "´"              | "'"
+  modifier        | "\u{2bc}"        | "'"
+  backtick        | "`"              | "'"
+  quote           | "\""             | "\""
+  curly_double    | "\u{201c}"       | "\""
+  hyphen          | "-"              | "-"
+  dash            | "\u{2013}"       | "-"
+  soft_hyphen     | "\u{ad}"         | ""
+  optional_hyphen | "\u{1f}"         | ""
+  zero_width      | "\u{200b}"       | ""
 }
 
 // What the two lists are made of. No two read the same.
@@ -139,6 +142,11 @@ const splits: List<List<Piece>> = [
   [:dash, :lf],
   [:soft_hyphen, :cr],
   [:soft_hyphen, :space],
+  [:hyphen, :page_break],
+  [:dash, :page_break],
+  [:soft_hyphen, :soft_break],
+  [:optional_hyphen, :lf],
+  [:optional_hyphen, :space],
 ]
 
 // Returns a draft, with each wording in a spelling that's chosen at random.
@@ -231,14 +239,20 @@ fn shown_before(draft: [Piece], at: Size) -> Piece? {
   draft[..at].last_where(piece => piece.reads != "")
 }
 
-// Returns the indexes of the pieces that are only there because a word was split at a line's end.
+// Returns the indexes of the pieces that are only there because a word was split at a line's end, a
+// page break or a soft line break.
 fn hyphenation(draft: [Piece]) -> List<Int> {
   var indexes = List<Int>()
   for at, piece in draft {
-    if piece is not :hyphen | :soft_hyphen or not is_letter(shown_before(draft, at)) { continue }
+    if piece is not :hyphen | :soft_hyphen | :optional_hyphen
+        or not is_letter(shown_before(draft, at)) {
+      continue
+    }
+
     rest = draft[at + 1..]
     next = rest.find_where(later => later.reads is not "" | " ") else continue
-    if is_letter(rest[next]) and rest[..next].any(ends_line) {
+    if is_letter(rest[next])
+        and rest[..next].any(later => ends_line(later) or later is :page_break | :soft_break) {
       for index in at..=at + next { indexes.push(index) }
     }
   }
@@ -450,8 +464,12 @@ pub fn citation(draft: [Piece], found: Occurrence) -> Citation {
   }
 }
 
-// Returns the text with one space for each run of whitespace, and none at its ends.
-pub fn squeezed(text: Str) -> Text { text.replace("\u{a0}", " ").words().list().join(" ") }
+// Returns the text as it's quoted: with one space for each run of whitespace, none at its ends, and
+// no control character.
+pub fn squeezed(text: Str) -> Text {
+  spaced = text.replace("\u{a0}", " ").replace("\u{b}", " ").replace("\u{c}", " ")
+  spaced.words().list().join(" ").replace("\u{1f}", "\u{fffd}")
+}
 
 pub type ReportLine = exactly(Text) | cites(Citation) | mentions(Citation)
 
