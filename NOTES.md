@@ -13,7 +13,7 @@
 7. A draft that couldn't be checked never looks like a pass, and doesn't stop the others from being checked.
 8. No list that I name is left out of the check. A command with a second template or forbidden list is refused, and checks nothing.
 9. A report lists each problem once, and its heading says how many there are.
-10. Hyphenating a word of a draft at a line's end, between two letters, never changes which problems are found.
+10. Hyphenating a word of a draft between two letters, at a line's end, a page break or a soft line break, and with any kind of hyphen, never changes which problems are found.
 11. A clause is never placed on part of a word, even one with a hyphen or an apostrophe such as "can't", or of a number such as 1.2 or 1,500, in any script's digits.
 12. A heading never places a clause in running text or on a line that ends in a page number, and no phrase places one before the body.
 13. `--problems-only` never changes which problems a draft has, how they're worded, or the exit code. It hides only the drafts that pass, and only those are counted as ready for a lawyer.
@@ -33,8 +33,8 @@
 - The hyphens that make one word of two are `-`, U+2010, U+2011 and U+001E. After one that ends a line, blank lines don't end the word.
 - In a script without spaces, such as Chinese or Thai, a clause's phrase may start or end at any letter. A hyphen in the middle of a line stops that, but one at a line's end doesn't, because of rule 10.
 - An apostrophe only makes one word of two if neither letter is from such a script. A prime (′) and the full-width and Armenian apostrophes do that too, though they don't match `'`.
-- A soft hyphen at a line's end only counts as a hyphen if it comes directly after the letter. Word's optional hyphen, U+001F, is ignored like any control character.
-- A line ends with LF, CR LF or a lone CR. A soft line break or a page break is only whitespace in a draft, and a list with one in the middle of a line is refused.
+- A soft hyphen at a line's end only counts as a hyphen if it comes directly after the letter. Word's optional hyphen, U+001F, is a soft hyphen, but is quoted as U+FFFD like any control character.
+- A line ends with LF, CR LF or a lone CR. A soft line break or a page break (U+000B, U+000C, U+0085, U+2028 or U+2029) is only whitespace in a draft, unless it splits a word after a hyphen. A list with one in the middle of a line is refused.
 - A phrase can't begin with a dash, so a list with `-- PHRASE` or a divider such as `-----` is refused. Nor is `# -----` or `# =====` a phrase that's commented out. After a dash, a phrase may begin with `=` or `>`.
 - Any comment may stand between two `>` lines, since they belong to no clause. A clause's name can't begin with `=` or `>` even behind an invisible character.
 - A phrase may begin with `#`, as in `- #9 Law`. Whatever matches an apostrophe counts as a quotation mark at a phrase's ends, so a phrase between backticks is refused too.

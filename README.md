@@ -63,7 +63,8 @@ All that follows the `-`, `=` or `>` is the phrase. A slip that would turn a che
 
 ## How phrases match
 - Case is ignored. Any run of whitespace, line breaks included, counts as one space between two words. Beside punctuation, or in a script without spaces such as Chinese, it's ignored.
-- A single dash between two letters makes no difference, even with whitespace beside it. So "non-compete", "noncompete" and "non – compete" find each other, and count as one if several are listed, and "unlimited" is found where a line ends after "unlim-". That also means that "re-sign" matches "resign". A soft hyphen that ends a line between two letters counts as a hyphen. A dash doesn't match a space, so list both "third party" and "third-party".
+- A single dash between two letters makes no difference, even with whitespace beside it. So "non-compete", "noncompete" and "non – compete" find each other, and count as one if several are listed, and "unlimited" is found where a line ends after "unlim-". That also means that "re-sign" matches "resign". A dash doesn't match a space, so list both "third party" and "third-party".
+- A soft hyphen, or Word's optional hyphen (U+001F), counts as a hyphen if it ends a line between two letters. After any hyphen, a page break or a soft line break splits a word just as a line's end does, so "Non-", a page break and "exclusive" is one word.
 - Curly quotes match straight ones, ´, ʼ and the backtick match an apostrophe, and dashes match hyphens. Invisible characters, such as control characters and other soft hyphens, are ignored. Accents count.
 - A clause's phrase has to be whole words. A hyphen that comes directly after a letter makes one word of two, if a letter comes directly after it or first after the line's end. So "Exclusive licence" isn't found in "Non-exclusive licence". That also means that "V-PAYMENT" is one word, in which "Payment" isn't found. Any other dash ends a word, as in "Term—This", "Term - This" and "5-Term".
 - An apostrophe that's directly between two letters makes one word too, except in a script without spaces. So "The Client can" isn't found in "The Client can't", nor "The Supplier" in "The Supplier's", nor "exclusivité" in "l'exclusivité". List both forms if either should count. 'Term' in single quotes is found.

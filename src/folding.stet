@@ -2,6 +2,7 @@
 // go through here before they are compared.
 
 import unicode
+import ./lines
 import ./rules { Span }
 
 pub type Folded {
@@ -22,6 +23,7 @@ data Seam { at: Size, is_inside_word: Bool }
 
 const word_hyphen = '\u{1e}'  // Word's non-breaking hyphen, which is a control character
 const soft_hyphen = '\u{ad}'
+const optional_hyphen = '\u{1f}'  // Word's soft hyphen, also a control character
 const line_ends = ascii_set("\r\n")
 
 // A word processor, or whoever types, puts these in place of the plain marks.
@@ -42,6 +44,9 @@ fn is_dash(c: Char) -> Bool {
 
 // The dashes that belong inside a word.
 fn is_hyphen(c: Char) -> Bool { c is '-' | '\u{2010}' | '\u{2011}' or c == word_hyphen }
+
+// The hyphens that only show where they split a word.
+fn is_soft_hyphen(c: Char) -> Bool { c == soft_hyphen or c == optional_hyphen }
 
 pub fn is_invisible(c: Char) -> Bool {
   unicode.is_default_ignorable(c)
@@ -97,7 +102,7 @@ fn ends_with_separator(text: Str) -> Bool {
 
 // What a dash between two letters does.
 type Dash =
-  | hyphenates  // It's a hyphen at a line's end, so the word is read as if it weren't there.
+  | hyphenates  // It's a hyphen before a break, so the word is read as if it weren't there.
   | joins       // It's a hyphen that touches both.
   | separates
 
@@ -108,7 +113,11 @@ fn dash_to_leave_out(source: Str, text: Str, origins: [Size], at: Size) -> Dash?
   [.., left, last] = origins else return none
 
   // This only saves time. A soft hyphen would lie between the letter and the space.
-  if text.ends_with(" ") and last - left <= soft_hyphen.utf8_size() { return none }
+  if text.ends_with(" ")
+      and last - left <= soft_hyphen.utf8_size()
+      and Char(source[last - 1]) != optional_hyphen {
+    return none
+  }
 
   dash_between(source, left, at)
 }
@@ -120,7 +129,7 @@ fn dash_between(source: Str, left: Size, at: Size) -> Dash? {
   if not begins_letter(before) or not begins_letter(after) { return none }
 
   gap = source[gap_start..at]
-  ends_line = gap.has('\n') or gap.has('\r')
+  ends_line = gap.chars.any(c => c is '\n' | '\r' or lines.is_soft_break(c))
   (touching, _) = unicode.split_prefix_where(gap, c => not c.is_space())
   if touching.chars.any(is_hyphen) {
     if ends_line { return :hyphenates }
@@ -128,7 +137,7 @@ fn dash_between(source: Str, left: Size, at: Size) -> Dash? {
   }
 
   if gap.chars.any(is_dash) { return :separates }
-  if ends_line and touching.chars.any(c => c == soft_hyphen) { :hyphenates } else { none }
+  if ends_line and touching.chars.any(is_soft_hyphen) { :hyphenates } else { none }
 }
 
 // Unicode files one of the apostrophes under the letters.
@@ -217,14 +226,14 @@ fn Folded.is_inside_word(self, at: Size) -> Bool {
   }
 
   (joins_into_words(left) and joins_into_words(right))
-    or (@touching(at, at) is some((first, second)) and are_digits(first, second))
+    or (@neighbors(at, at) is some((first, second)) and are_digits(first, second))
     or @is_joiner(left, at - left.utf8_size())
     or @is_joiner(right, at)
 }
 
 // Whether the mark at this offset of `text` makes one word or number of what's on its two sides.
 fn Folded.is_joiner(self, mark: Char, at: Size) -> Bool {
-  (before, after) = @touching(at, at + mark.utf8_size()) else return false
+  (before, after) = @neighbors(at, at + mark.utf8_size()) else return false
   match mark {
     // The others are a prime, and the full-width and Armenian apostrophes, which aren't made plain.
     '\'' | '′' | '＇' | '\u{55a}' => is_spaced_letter(before) and is_spaced_letter(after)
@@ -238,7 +247,7 @@ fn Folded.is_joiner(self, mark: Char, at: Size) -> Bool {
 
 // Returns the first characters of the letters just before `start` and at `end` in `text`, unless
 // whitespace comes between them. Only the source shows that, since folding may have dropped it.
-fn Folded.touching(self, start: Size, end: Size) -> (Char, Char)? {
+fn Folded.neighbors(self, start: Size, end: Size) -> (Char, Char)? {
   (left, right) = (try @origins.get(start - 1), try @origins.get(end))
   if @source[left..right].chars.any(c => c.is_space()) { return none }
   (letter_at(@source, left).0, letter_at(@source, right).0)

@@ -44,6 +44,11 @@ pub fn Lines.number_at(self, offset: Size) -> Int {
   number
 }
 
+// A soft line break or a page break. An editor may show one as a new line, but it isn't counted.
+pub fn is_soft_break(c: Char) -> Bool {
+  c is '\u{b}' | '\u{c}' | '\u{85}' | '\u{2028}' | '\u{2029}'
+}
+
 // Returns each line without its ending.
 pub fn split(text: Str) -> List<Text> {
   text.replace("\r\n", "\n").replace("\r", "\n").lines().map(line => copy line)

@@ -61,9 +61,6 @@ type Entry {
   comment_line: Int?,
 }
 
-// An editor may show these as a new line, so what follows one may be meant as another entry.
-fn is_soft_break(c: Char) -> Bool { c is '\u{b}' | '\u{c}' | '\u{85}' | '\u{2028}' | '\u{2029}' }
-
 const quotation_marks = ascii_set("'\"")  // as they are in a key
 
 // What begins a line that holds a phrase.
@@ -118,7 +115,9 @@ fn read_entries(text: Str) -> List<Entry> {
   for index, untrimmed in lines.split(text) {
     line = index + 1
     trimmed = unicode.trim(untrimmed)
-    if trimmed.chars.any(is_soft_break) { fail Invalid { line, mistake: :soft_break } }
+
+    // What follows a soft break may be meant as another entry.
+    if trimmed.chars.any(lines.is_soft_break) { fail Invalid { line, mistake: :soft_break } }
     if folding.key_of(trimmed).is_empty() { continue }
 
     if trimmed.strip_prefix("#") is some(comment) {
