@@ -226,34 +226,35 @@ fn Folded.is_inside_word(self, at: Size) -> Bool {
   }
 
   (joins_into_words(left) and joins_into_words(right))
-    or (@neighbors(at, at) is some((first, second)) and are_digits(first, second))
+    or (unicode.is_digit(right) and @is_between(at, at, unicode.is_digit))
     or @is_joiner(left, at - left.utf8_size())
     or @is_joiner(right, at)
 }
 
 // Whether the mark at this offset of `text` makes one word or number of what's on its two sides.
 fn Folded.is_joiner(self, mark: Char, at: Size) -> Bool {
-  (before, after) = @neighbors(at, at + mark.utf8_size()) else return false
+  end = at + mark.utf8_size()
   match mark {
     // The others are a prime, and the full-width and Armenian apostrophes, which aren't made plain.
-    '\'' | '′' | '＇' | '\u{55a}' => is_spaced_letter(before) and is_spaced_letter(after)
-    '.' | ',' | '\u{66b}' | '\u{66c}' => are_digits(before, after)  // The last two are Arabic's.
+    '\'' | '′' | '＇' | '\u{55a}' => @is_between(at, end, is_spaced_letter)
+
+    // The last two are Arabic's.
+    '.' | ',' | '\u{66b}' | '\u{66c}' => @is_between(at, end, unicode.is_digit)
 
     // Between other digits these only divide a sentence, since no space is written after them.
-    '．' | '，' => before is '０'..='９' and after is '０'..='９'
+    '．' | '，' => @is_between(at, end, c => c is '０'..='９')
     else => false
   }
 }
 
-// Returns the first characters of the letters just before `start` and at `end` in `text`, unless
-// whitespace comes between them. Only the source shows that, since folding may have dropped it.
-fn Folded.neighbors(self, start: Size, end: Size) -> (Char, Char)? {
-  (left, right) = (try @origins.get(start - 1), try @origins.get(end))
-  if @source[left..right].chars.any(c => c.is_space()) { return none }
-  (letter_at(@source, left).0, letter_at(@source, right).0)
+// Whether `start..end` of `text` is directly between two characters of a kind, leaving aside their
+// accents. Only the source shows that, since folding may have dropped whitespace.
+fn Folded.is_between(self, start: Size, end: Size, is_of_kind: fn(Char) -> Bool) -> Bool {
+  (some(left), some(right)) = (@origins.get(start - 1), @origins.get(end)) else return false
+  is_of_kind(letter_at(@source, left).0)
+    and is_of_kind(letter_at(@source, right).0)
+    and not @source[left..right].chars.any(c => c.is_space())
 }
-
-fn are_digits(a: Char, b: Char) -> Bool { unicode.is_digit(a) and unicode.is_digit(b) }
 
 // Unicode gives no script to the letters that Chinese and Japanese scripts share, such as ー.
 fn is_spaced_letter(c: Char) -> Bool {
