@@ -187,9 +187,14 @@ fn first_opener(sightings: [Sighting], draft: Folded) -> Span? {
     }
   }
 
-  sightings
-    .filter(found => found.role is :body_opener and draft.is_whole_words(found.span))
-    .min_by(found => (found.span.start, found.span.end))?.span
+  var earliest: Span? = none
+  for Sighting { role, span } in sightings {
+    if role is not :body_opener or not draft.is_whole_words(span) { continue }
+    if earliest is some(best) and (best.start, best.end) <= (span.start, span.end) { continue }
+    earliest = span
+  }
+
+  earliest
 }
 
 // The standing of a phrase of this form, if it's at `span`.

@@ -247,13 +247,17 @@ fn Folded.is_joiner(self, mark: Char, at: Size) -> Bool {
   }
 }
 
-// Whether `start..end` of `text` is directly between two characters of a kind, leaving aside their
-// accents. Only the source shows that, since folding may have dropped whitespace.
+// Whether `start..end` of `text` is directly between two characters of a kind.
 fn Folded.is_between(self, start: Size, end: Size, is_of_kind: fn(Char) -> Bool) -> Bool {
-  (some(left), some(right)) = (@origins.get(start - 1), @origins.get(end)) else return false
-  is_of_kind(letter_at(@source, left).0)
-    and is_of_kind(letter_at(@source, right).0)
-    and not @source[left..right].chars.any(c => c.is_space())
+  @neighbors(start, end) is some((left, right)) and is_of_kind(left) and is_of_kind(right)
+}
+
+// Returns the characters on each side of `start..end`, without their accents, unless whitespace
+// comes between them. Only the source shows that, since folding may have dropped it.
+fn Folded.neighbors(self, start: Size, end: Size) -> (Char, Char)? {
+  (left, right) = (try @origins.get(start - 1), try @origins.get(end))
+  if @source[left..right].chars.any(c => c.is_space()) { return none }
+  (letter_at(@source, left).0, letter_at(@source, right).0)
 }
 
 // Unicode gives no script to the letters that Chinese and Japanese scripts share, such as ー.
