@@ -50,6 +50,29 @@ code=0
 [ "$code" = 1 ]
 [ "$(tail -n 1 out)" = '    line 1000001: "ited «ban- ned wording 7!»"' ]
 
+# Over a million mentions that are parts of words and numbers, and two that are joined across a million
+# invisible characters. All of it is one paragraph, so each line is looked at for a mail header.
+printf 'Volume\n- 500\nExit\n- can\nNotice\n- ๕\n' > parts
+awk 'BEGIN {
+  for (n = 0; n < 500000; n++) print "1,500 can’t ๑๕"
+  printf "1,"
+  for (n = 0; n < 1000000; n++) printf "\302\255"
+  printf "500 can"
+  for (n = 0; n < 1000000; n++) printf "\302\255"
+  print "’t ban\037\fned wording 7!"
+}' > joined
+code=0
+"$PROGRAM" -t parts -f forbidden joined > out || code=$?
+[ "$code" = 1 ]
+[ "$(head -n 1 out)" = 'joined: FAIL, 4 problems' ]
+[ "$(grep -c '^  missing: ' out)" = 3 ]
+
+echo 'MIME-Version: 1.0' >> joined
+code=0
+"$PROGRAM" -t parts -f forbidden joined > out 2> err || code=$?
+[ "$code" = 2 ]
+grep -q '^joined: NOT CHECKED' out
+
 # A list that's too large to search for is refused, and no draft passes.
 LC_ALL=C awk 'BEGIN {
   srand(1)
