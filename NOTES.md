@@ -1,14 +1,14 @@
 # Notes
 
 ## Open questions about the spec
-- With `--problems-only`, which pile does a draft that couldn't be checked belong to? The last line has only two, and by rule 7 it can't be hidden or be ready for a lawyer. So it keeps its `NOT CHECKED` line and is counted as one "with problems". Standard error still says how many couldn't be checked. Would you rather have a third count?
+- Should a space or an apostrophe between two digits join them, as in the French "1 500" and the Swiss "1'500"? Rule 11 suggests so, but only the dot and the comma were asked for, and a space also stands between two numbers. So today "500 units" is found in both.
 
 ## Rules that must always hold
 1. A draft passes exactly when it has every required clause, in the template's order, no forbidden phrase, and the start of its body if the template marks one.
 2. A clause is placed at the first occurrence of its phrases that counts. A later one never changes that. A mention that doesn't count never places a clause, puts one out of order, or hides a later one that counts.
 3. An order violation names a clause that really is out of place, and an earlier clause of the template that it failed to follow.
 4. A missing clause is reported as missing, never as out of order, and it hides no violation among the others.
-5. Every occurrence of a forbidden phrase is reported once, whatever it overlaps, whatever its case or spacing, and before the body too.
+5. Every occurrence of a forbidden phrase is reported once, whatever it overlaps, whatever its case or spacing, and before the body too. README.md's limits give the few spellings that aren't recognized.
 6. A line number and a quotation lead me to the words in my own draft. Lines are counted from its top, wherever the body starts.
 7. A draft that couldn't be checked never looks like a pass, and doesn't stop the others from being checked.
 8. No list that I name is left out of the check. A command with a second template or forbidden list is refused, and checks nothing.
@@ -31,7 +31,7 @@
 - Arabic's decimal and thousands separators join two digits as a dot does. A full-width dot or comma only joins two full-width digits.
 - Low quotes such as „ count as curly quotes, but « and » don't. The control character U+001E, which is Word's non-breaking hyphen, counts as a dash.
 - The hyphens that make one word of two are `-`, U+2010, U+2011 and U+001E. After one that ends a line, blank lines don't end the word.
-- In a script without spaces, such as Chinese or Thai, a clause's phrase may start or end at any letter. A hyphen in the middle of a line stops that, but one at a line's end doesn't, because of rule 10.
+- In a script without spaces, such as Chinese or Thai, a clause's phrase may start or end at any letter, apart from the limit on "ー" in README.md. A hyphen in the middle of a line stops that, but one at a line's end doesn't, because of rule 10.
 - An apostrophe only makes one word of two if neither letter is from such a script. A prime (′) and the full-width and Armenian apostrophes do that too, though they don't match `'`.
 - A soft hyphen at a line's end only counts as a hyphen if it comes directly after the letter. Word's optional hyphen, U+001F, is a soft hyphen, but is quoted as U+FFFD like any control character.
 - A line ends with LF, CR LF or a lone CR. A soft line break or a page break (U+000B, U+000C, U+0085, U+2028 or U+2029) is only whitespace in a draft, unless it splits a word after a hyphen. A list with one in the middle of a line is refused.
@@ -41,4 +41,5 @@
 - The marks that can't end a forbidden phrase include the full-width ones, 、 and 。, and Arabic's comma and semicolon, but not "…". Its « and » may face either way. A bullet is •, ‣, ⁃, ∙, ·, ・, a geometric shape, a dingbat, one of Word's symbol characters, or a `*` with whitespace after it.
 - A draft's problems are listed by kind: a missing start of the body, missing clauses and then order violations, both in the template's order, and then forbidden phrases in the draft's order. A phrase that runs over several lines has the number of its first.
 - A file with a NUL in it isn't plain text, and is refused like one that isn't UTF-8. So is one that begins as RTF, PDF, PostScript, XML or HTML does, or with `<!--`, whatever its name. So is one whose first paragraph has a line that begins with `MIME-Version:`, in any case. That paragraph starts after any whitespace, and ends at a line that has only whitespace. All this goes for the two lists too.
+- The line that counts a batch has no third count, so a draft that's `NOT CHECKED` is among those "with problems". Standard error says how many there are.
 - `--problems-only` may be given twice, which changes nothing. If a report can't be printed, no line counts the batch, and if that line can't be, the exit code is 2.

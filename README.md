@@ -17,7 +17,7 @@ Checks contract drafts against the firm's template. A draft passes if it has eve
       forbidden: "at the Supplier's sole discretion"
         line 18: "Prices may change «at the Supplier’s sole discretion»."
 
-It exits with 0 if every draft passes, 1 if any has a problem, and 2 if something couldn't be checked. All files must be plain text in UTF-8. A draft that can't be read, isn't valid UTF-8, or is recognized as another format is listed as `NOT CHECKED`, and the others are still checked. The formats include Word, RTF, PDF, HTML, a web archive and a saved email.
+It exits with 0 if every draft passes, 1 if any has a problem, and 2 if something couldn't be checked. All files must be plain text in UTF-8. A draft that can't be read, isn't valid UTF-8, or is recognized as another format is listed as `NOT CHECKED`, and the others are still checked. The formats include Word, RTF, PDF, HTML, and a web archive or an email that has a `MIME-Version:` line in its first paragraph. Read the [limits](#limits) before you rely on a pass.
 
 ## Showing only the problems
 With `--problems-only`, or `-p`, the drafts that pass are left out, and a last line counts the batch:
@@ -55,7 +55,7 @@ If a missing clause's phrase occurs as whole words but doesn't count, the report
 
 The forbidden list has only `- PHRASE` lines. It may be empty. A run takes one of each file, and refuses a second `--template` or `--forbidden`. Both files may have blank lines, and comment lines that begin with `#`.
 
-All that follows the `-`, `=` or `>` is the phrase. A slip that would turn a check off is refused, with exit code 2, the file and the line:
+All that follows the `-`, `=` or `>` is the phrase. These slips would turn a check off, so they're refused, with exit code 2, the file and the line:
 - In either list, a phrase can't both begin and end with a quotation mark, have a `#` after whitespace, or end with a dash. `- "Fees" means` is fine, and so is `- Order#1`, which also finds "Order #1".
 - A forbidden phrase can't end with a comma, semicolon, colon or dot, stand between « and », or begin with a bullet such as •. So write `- Acme Inc`, which also finds "Acme Inc." Both `- "as is" basis` and `- 100%` are fine.
 - In a template, a comment can't stand between two phrases of one clause, since it may be meant as a clause's name. A phrase that's commented out, as `# - PHRASE`, `# = PHRASE` or `# > PHRASE`, is fine there.
@@ -82,14 +82,32 @@ A heading never counts on a line that ends in a page number. That is digits afte
 A heading may wrap, and then its first line has its label and its last has what follows. A word that's hyphenated at a line's end is whole, and its line goes on.
 
 ## Limits
-- A `- PHRASE` counts anywhere in the body, even in a cross-reference. So use a heading, or a phrase that only the clause itself would use.
-- Only the labels above are recognized, and not "Schedule 1", "Article One", "4.3(a)", a bullet or Markdown's `#`.
-- Whatever has a heading's form counts. That includes a cross-reference that's wrapped so that its line begins "Section 4. Term.", and a heading in a schedule.
-- A contents page is kept out only by its page numbers, which stop headings alone, or by a `>` phrase that comes after it. Otherwise it places the clauses, and the draft may pass whatever its body does.
-- A forbidden phrase is also found in part of a word: "perpetual" in "perpetually", but also "as is" in "has issued".
-- Every clause that fails to come after all those that the template lists before it is out of order. It's told to follow whichever of them stands last in the draft. So moving the first clause to the end reports each of the others, and all of them name the first.
+These are exceptions to all that's said above, and most can let a bad draft pass with no warning.
+
+**Files and lists**
+- ISO-2022-JP and UTF-7 aren't noticed, since they use only ASCII's bytes. Such a draft is checked as if it were UTF-8, and may pass with a forbidden phrase in it.
+- A template's line that begins with a changed or hidden mark names a clause. That includes `– Duration` with an en dash, and a `-` or `#` that comes after an invisible character. Such a line is only refused if it has no phrase below it, repeats a name, or hides a `=` or `>`.
+- A title with a bulleted list below it is one clause, so any one of its items is enough. A pass doesn't say how many clauses were looked for.
+- A note or a second phrase on a forbidden line becomes part of the phrase, as in `- unlimited liability (see memo)`. So does the `>` of `-> unlimited liability`.
+- A forbidden list that's empty by accident forbids nothing. A second list that has no option of its own, as when `-t templates/*` matches two files, is taken for a draft, and may even pass.
+
+**Finding a phrase**
+- Capitals that drop their accents, as in Greek and often in French, need their own line: list both "illimitée" and "ILLIMITEE". So do Turkish words with ı or İ.
+- Whitespace after "ー" can hide a phrase, if a Latin letter or a digit follows: "ユーザーID" isn't found in "ユーザー ID". Nor does a clause's phrase end between those two.
+- A page's header or footer, a line number, a footnote's mark, a bracket or markup such as Markdown's `**` hides a phrase if it comes in the middle of it. So export drafts without those.
+- So does text that an earlier conversion damaged, such as "Supplierâ€™s" or an invisible character in place of a space, and a Korean word that's wrapped with no hyphen.
 - Other look-alikes don't match, such as full-width or Cyrillic letters for Latin ones.
-- A page's header, a line number or markup such as Markdown's `**` hides a phrase if it comes in the middle of it. So export drafts without those.
+- A forbidden phrase is also found in part of a word or a number: "perpetual" in "perpetually" and "500 units" in "1,500 units", but also "as is" in "has issued" and "resale" in "Where - sale".
+
+**Placing a clause**
+- A `- PHRASE` counts anywhere in the body, even in a cross-reference. So use a heading, or a phrase that only the clause itself would use.
+- A dash that isn't a hyphen, a space, or an apostrophe between digits ends a word or a number. So "Exclusive licence" is found in "Non–exclusive licence" with an en dash and in "Non- exclusive licence", and "500" in "1 500" and "1'500". Chinese numerals count as letters, so "五日" is found in "十五日".
+- Whatever has a heading's form counts. That includes a cross-reference that's wrapped so that its line begins "Section 4. Term.", a heading in a schedule, and "4. Term. [Intentionally deleted]".
+- A contents page is kept out only by its page numbers, which stop headings alone, or by a `>` phrase that comes after it. Otherwise it places the clauses, and the draft may pass whatever its body does. "Page 2", "2-3", "ii", a number after dashes and one on the next line aren't page numbers, and a `>` phrase doesn't help if a cover note has its words first.
+- Only the labels above are recognized, and not "Schedule 1", "Article One", "4.3(a)", a bullet or Markdown's `#`.
+- A heading that runs into its text needs a label on that line, and one that isn't part of the phrase. So "Term. This lasts" doesn't count, nor "Article 4. Term" for `= Article 4`, nor "1. Term: one year" for `= Term:`.
+- A page break or a soft line break doesn't begin or end a heading's line. Any number after three spaces at a line's end is taken for a page number, as in `ARTICLE   4`. A line that ends in a letter and a hyphen joins the next word, even a heading after a blank line.
+- Every clause that fails to come after all those that the template lists before it is out of order. It's told to follow whichever of them stands last in the draft. So moving the first clause to the end reports each of the others, and all of them name the first.
 
 ## What's proved
 The proofs cover what the checker decides, but not how it reads the text. Before it searches, it *folds* the draft and the phrases, which evens out case, spacing, hyphenation and typography. Folding is only tested, and so is telling what's a whole word or a heading. A mistake in one of those could let a bad draft pass, even though every rule below holds.
@@ -118,14 +136,14 @@ The proofs cover what the checker decides, but not how it reads the text. Before
 The proofs cover runs that finish, and don't rule out a crash. They rely on what Stet's libraries claim, above all that multi_search's `find` returns the leftmost and longest match.
 
 ## What's only tested
-- Folding: that case, spacing, hyphenation and typography hide no phrase.
-- Whole words: that no clause is placed on part of a word or a number.
+- Folding: that case, spacing, hyphenation and typography hide no phrase, apart from the limits above.
+- Whole words: that no clause is placed on part of a word or a number, as they're defined above.
 - Headings: where lines begin and end, labels, what may follow, and page numbers (src/headings.stet).
 - The report's wording, and all that's inside an entry: its names, and which words it quotes and gives a line for. That includes quoting the shorter of a clause's phrases if two start together.
 - The wording of the line that counts the batch, and its number of drafts "with problems", which is the drafts less the passes.
 - Reading the options, the drafts and the two lists, and handing those lists to the checker. That includes refusing a second list, a slip in a list, or a file that isn't plain text in UTF-8. Other formats are recognized only by how they begin, or by their first paragraph.
 - Whether an exit code other than 0 is 1 or 2.
 
-The tests compare the command's whole output with a slow model (src/model.tests), on generated drafts that have labels, page numbers, curly quotes, odd apostrophes, dashes, split words, dotted numbers, invisible characters, separate accents, ß and each kind of line ending. Folding is also tried on every character up to U+1FFFF. The scripts in test/ run the built program on real files and on very large ones.
+The tests compare the command's whole output with a slow model (src/model.tests), on generated drafts that have labels, page numbers, curly quotes, odd apostrophes, dashes, split words, numbers with dots, commas and Thai digits, invisible characters, separate accents, ß, page breaks and each kind of line ending. Folding is also tried on every character up to U+1FFFF, and whole words on each of those letters and digits. The scripts in test/ run the built program on real files and on very large ones.
 
 That a quotation's span lies inside the draft is checked at run time, and the program would stop if it didn't.
