@@ -1,17 +1,7 @@
 #!/bin/sh
 # Runs the built program, $PROGRAM, on real files. It starts in an empty folder.
 set -eu
-
-expect_exit() {
-  expected_code=$1
-  shift
-  code=0
-  "$PROGRAM" -t template -f forbidden "$@" 2> err || code=$?
-  if [ "$code" != "$expected_code" ]; then
-    echo "$*: expected exit code $expected_code, but got $code: $(cat err)" >&2
-    exit 1
-  fi
-}
+. "$(dirname "$0")/helpers.sh"
 
 # These are saved as Notepad would save them, with a byte-order mark and CR LF.
 printf '\357\273\277Term\r\n- Term\r\nLaw\r\n- Governing law\r\n' > template
@@ -20,8 +10,8 @@ printf '\357\273\277Term\r\nGoverning law\r\n' > good
 printf 'Term\r\n\r\nUnlimited\r\n  LIABILITY applies.\r\n' > bad
 mkdir folder
 
-expect_exit 0 good > out
-expect_exit 1 good bad > out
+expect_exit 0 -t template -f forbidden good > out
+expect_exit 1 -t template -f forbidden good bad > out
 diff - out <<'END'
 good: PASS
 bad: FAIL, 2 problems
@@ -31,15 +21,15 @@ bad: FAIL, 2 problems
     line 3: "«Unlimited LIABILITY» applies."
 END
 
-expect_exit 2 folder good > out
+expect_exit 2 -t template -f forbidden folder good > out
 grep -q '^folder: NOT CHECKED' out
 grep -q '^good: PASS' out
 
 # A report that was lost isn't a success.
-[ ! -c /dev/full ] || expect_exit 2 good > /dev/full
+[ ! -c /dev/full ] || expect_exit 2 -t template -f forbidden good > /dev/full
 
 # Nor is a count that was lost, even if there was nothing else to print.
-[ ! -c /dev/full ] || expect_exit 2 -p good > /dev/full
+[ ! -c /dev/full ] || expect_exit 2 -t template -f forbidden -p good > /dev/full
 
 # The count is still the last line where both streams go to one place, as in a terminal.
 code=0

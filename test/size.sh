@@ -1,6 +1,7 @@
 #!/bin/sh
 # Runs the built program on far more than a day's drafts, and on one huge line.
 set -eu
+. "$(dirname "$0")/helpers.sh"
 
 awk 'BEGIN { for (n = 1; n <= 200; n++) print "Clause " n "\n- Article " n "\n- Section " n }' > template
 awk 'BEGIN { for (n = 1; n <= 2000; n++) print "- banned wording " n "!" }' > forbidden
@@ -13,29 +14,23 @@ awk 'BEGIN {
   }
 }' > draft-0
 for n in $(seq 99); do cp draft-0 "draft-$n"; done
-"$PROGRAM" -t template -f forbidden draft-* > out
+expect_exit 0 -t template -f forbidden draft-* > out
 [ "$(grep -c ': PASS$' out)" = 100 ]
 
 # One line of 8 MB, with 200,000 problems and every clause missing.
 awk 'BEGIN { for (n = 0; n < 200000; n++) printf "some filler text and BANNED wording 7! " }' > long
-code=0
-"$PROGRAM" -t template -f forbidden long > out || code=$?
-[ "$code" = 1 ]
+expect_exit 1 -t template -f forbidden long > out
 [ "$(head -n 1 out)" = 'long: FAIL, 200,200 problems' ]
 [ "$(grep -c '^    line 1: ' out)" = 200000 ]
 
 # One letter with half a million accents, each after a soft hyphen, and then a forbidden phrase.
 awk 'BEGIN { printf "e"; for (n = 0; n < 500000; n++) printf "\302\255\314\201"; print "\nbanned wording 7!" }' > accents
-code=0
-"$PROGRAM" -t template -f forbidden accents > out || code=$?
-[ "$code" = 1 ]
+expect_exit 1 -t template -f forbidden accents > out
 [ "$(tail -n 1 out)" = '    line 2: "«banned wording 7!»"' ]
 
 # A phrase with a million invisible characters in the middle.
 awk 'BEGIN { printf "ban"; for (n = 0; n < 1000000; n++) printf "\302\255"; print "ned wording 7!" }' > hidden
-code=0
-"$PROGRAM" -t template -f forbidden hidden > out || code=$?
-[ "$code" = 1 ]
+expect_exit 1 -t template -f forbidden hidden > out
 grep -q '^  forbidden: "banned wording 7!"$' out
 
 # A million words that are split at a line's end, and then a phrase that's split by as many blank lines.
@@ -45,9 +40,7 @@ awk 'BEGIN {
   for (n = 0; n < 1000000; n++) print ""
   print "ned wording 7!"
 }' > split
-code=0
-"$PROGRAM" -t template -f forbidden split > out || code=$?
-[ "$code" = 1 ]
+expect_exit 1 -t template -f forbidden split > out
 [ "$(tail -n 1 out)" = '    line 1000001: "ited «ban- ned wording 7!»"' ]
 
 # Over a million mentions that are parts of words and numbers, and two that are joined across a million
@@ -61,16 +54,12 @@ awk 'BEGIN {
   for (n = 0; n < 1000000; n++) printf "\302\255"
   print "’t ban\037\fned wording 7!"
 }' > joined
-code=0
-"$PROGRAM" -t parts -f forbidden joined > out || code=$?
-[ "$code" = 1 ]
+expect_exit 1 -t parts -f forbidden joined > out
 [ "$(head -n 1 out)" = 'joined: FAIL, 4 problems' ]
 [ "$(grep -c '^  missing: ' out)" = 3 ]
 
 echo 'MIME-Version: 1.0' >> joined
-code=0
-"$PROGRAM" -t parts -f forbidden joined > out 2> err || code=$?
-[ "$code" = 2 ]
+expect_exit 2 -t parts -f forbidden joined > out
 grep -q '^joined: NOT CHECKED' out
 
 # A list that's too large to search for is refused, and no draft passes.
@@ -82,9 +71,7 @@ LC_ALL=C awk 'BEGIN {
     print "x"
   }
 }' > endless
-code=0
-"$PROGRAM" -t template -f endless draft-0 > out 2> err || code=$?
-[ "$code" = 2 ]
+expect_exit 2 -t template -f endless draft-0 > out
 [ ! -s out ]
 grep -q 'too many, or too long' err
 
@@ -100,9 +87,7 @@ awk 'BEGIN {
   for (n = 0; n < 500000; n++) print ""
   print "tion 2. Term"
 }' > mentions
-code=0
-"$PROGRAM" -t headings -f forbidden mentions > out || code=$?
-[ "$code" = 1 ]
+expect_exit 1 -t headings -f forbidden mentions > out
 diff - out <<'END'
 mentions: FAIL, 1 problem
   missing: "Fees"
@@ -114,9 +99,7 @@ END
 printf 'It is agreed\n1\nTerm\nFees\n' > good
 printf 'It is agreed\n1\nTerm\n' > bad
 batch=$(awk 'BEGIN { for (n = 0; n < 2000; n++) print "good bad good" }')
-code=0
-"$PROGRAM" -p -t headings -f forbidden $batch > out || code=$?
-[ "$code" = 1 ]
+expect_exit 1 -p -t headings -f forbidden $batch > out
 [ "$(grep -c '^bad: FAIL, 1 problem$' out)" = 2000 ]
 [ "$(grep -c '^good' out)" = 0 ]
 [ "$(tail -n 1 out)" = '6,000 drafts: 2,000 with problems, 4,000 ready for a lawyer' ]
