@@ -3,12 +3,22 @@ import sim
 import server/scenarios { CommandResult, run_command, write_file }
 import ./model
 
+const three_clauses =
+  "Term\n= Term\n\nPayment\n= Fees\n- The Client shall pay\n\nGoverning law\n= Governing Law\n"
+
+const sound_draft = "1. Term\nOne year.\n2. Fees\nMonthly.\n3. Governing Law\nEngland.\n"
+
+// Runs a scene on a machine that has both lists and some drafts. The first three drafts pass.
 fn with_tool(scene: fn()) {
   files: [(Str, [u8])] = [
-    ("template", "Term\n- Term\nLaw\n- Governing law\n"),
-    ("forbidden", "- perpetual\n"),
-    ("good", "1. TERM\n2. Governing\n   Law\n"),
-    ("bad", "Governing law\nA perpetual term\n"),
+    ("template", three_clauses),
+    ("forbidden", "- unlimited liability\n- in perpetuity\n"),
+    ("good", sound_draft),
+    ("twin", sound_draft),
+    ("unnumbered", "TERM\nTwo years.\nThe Client shall pay on time.\nGOVERNING LAW\nScotland.\n"),
+    ("swapped", "1. Fees\nMonthly.\n2. Term\nOne year.\n3. Governing Law\nEngland.\n"),
+    ("bad", "1. Term\nIt lasts in perpetuity.\n2. Fees\nYou have unlimited liability.\n"),
+    ("binary", "Term\0Governing law"),
   ]
 
   scenarios.run(main, autostart: false, files: files, scene)
@@ -16,36 +26,68 @@ fn with_tool(scene: fn()) {
 
 fn check_files(drafts: Str) -> CommandResult { run_command("-t template -f forbidden {drafts}") }
 
+// Replaces both lists, and checks one draft, which is called "draft".
+fn check_texts(template: Str, forbidden: Str, draft: Str) -> CommandResult {
+  write_file("template", template)
+  write_file("forbidden", forbidden)
+  write_file("draft", draft)
+  check_files("draft")
+}
+
+fn success(report: Str = "draft: PASS") -> CommandResult { CommandResult { stdout: "{report}\n" } }
+
+fn failure(report: Str) -> CommandResult { CommandResult { exit_code: 1, stdout: "{report}\n" } }
+
 fn refusal(message: Str) -> CommandResult {
   CommandResult { exit_code: 2, stderr: "clausecheck: {message}\n" }
 }
 
+// The result of a run in which some drafts, such as "1 of 2", couldn't be checked.
+fn unchecked(count: Str, report: Str) -> CommandResult {
+  CommandResult { ..refusal("{count} couldn't be checked"), stdout: "{report}\n" }
+}
+
+const not_plain_text = "NOT CHECKED, it isn't plain text in UTF-8, so save it as that"
+
+const report_on_swapped = """
+  swapped: FAIL, 1 problem
+    out of order: "Payment" should follow "Term"
+      line 1: "1. «Fees»"
+      line 3: "2. «Term»"
+  """
+
+const report_on_bad = """
+  bad: FAIL, 3 problems
+    missing: "Governing law"
+      looked for heading "Governing Law"
+    forbidden: "in perpetuity"
+      line 2: "It lasts «in perpetuity»."
+    forbidden: "unlimited liability"
+      line 4: "You have «unlimited liability»."
+  """
+
 test "each draft gets a pass or its problems" with scenarios {
   with_tool(() => {
-    expect check_files("good") == CommandResult { stdout: "good: PASS\n" }
-    expect check_files("bad good") == CommandResult {
-      exit_code: 1,
-      stdout: """
-        bad: FAIL, 2 problems
-          out of order: "Law" should follow "Term"
-            line 1: "«Governing law»"
-            line 2: "A perpetual «term»"
-          forbidden: "perpetual"
-            line 2: "A «perpetual» term"
-        good: PASS
+    expect check_files("good") == success("good: PASS")
+    expect check_files("bad good") == failure("{report_on_bad}\ngood: PASS")
 
-        """,
-    }
+    (template, forbidden) = ("Term\n- Term\nLaw\n- Governing law\n", "- perpetual\n")
+    expect check_texts(template, forbidden, "1. TERM\n2. Governing\n   Law\n") == success()
+    expect check_texts(template, forbidden, "Governing law\nA perpetual term\n") == failure("""
+      draft: FAIL, 2 problems
+        out of order: "Law" should follow "Term"
+          line 1: "«Governing law»"
+          line 2: "A perpetual «term»"
+        forbidden: "perpetual"
+          line 2: "A «perpetual» term"
+      """)
   })
 }
 
 test "a draft that can't be read doesn't pass, or stop the others" with scenarios {
   with_tool(() => {
-    expect check_files("none good") == CommandResult {
-      ..refusal("1 of 2 couldn't be checked"),
-      stdout: "none: NOT CHECKED, no such file or folder\ngood: PASS\n",
-    }
-
+    expect check_files("none good")
+      == unchecked("1 of 2", "none: NOT CHECKED, no such file or folder\ngood: PASS")
     expect check_files("none bad").exit_code == 2
   })
 }
@@ -54,10 +96,7 @@ test "a draft in Windows-1252 or UTF-16 isn't checked" with scenarios {
   with_tool(() => {
     for bytes in [concat(["Term", [0xa0], "Governing law"]), copy "T\0e\0r\0m\0".bytes] {
       write_file("other", bytes)
-      expect check_files("other") == CommandResult {
-        ..refusal("1 of 1 couldn't be checked"),
-        stdout: "other: NOT CHECKED, it isn't plain text in UTF-8, so save it as that\n",
-      }
+      expect check_files("other") == unchecked("1 of 1", "other: {not_plain_text}")
     }
   })
 }
@@ -88,7 +127,7 @@ test "a second list is refused, and doesn't replace the first" with scenarios {
   with_tool(() => {
     write_file("empty", "")
     write_file("short", "Term\n- Term\n")
-    write_file("draft", "A perpetual term\nGoverning law\n")
+    write_file("draft", "{sound_draft}It lasts in perpetuity.\n")
     for (again, name) in [
       ("-f empty", "--forbidden"),
       ("--forbidden=empty", "--forbidden"),
@@ -126,10 +165,7 @@ fn expect_citation(printed: Str, lead: Str, citation: model.Citation) {
 }
 
 fn expect_report(draft: [model.Piece], template: model.Template, forbidden: [model.Wording]) {
-  write_file("template", template.text())
-  write_file("forbidden", model.forbidden_text(forbidden))
-  write_file("draft", model.draft_text(draft))
-  result = check_files("draft")
+  result = check_texts(template.text(), model.forbidden_text(forbidden), model.draft_text(draft))
 
   expected = model.report(draft, template, forbidden)
   printed = result.stdout.lines()
@@ -184,9 +220,9 @@ test "the whole report agrees with the model" (
 
 table Sample | file: Str | exit_code: u8 | heading: Str {
   good       | "good"    | 0             | "good: PASS"
-  bad        | "bad"     | 1             | "bad: FAIL, 2 problems"
+  bad        | "bad"     | 1             | "bad: FAIL, 3 problems"
   absent     | "none"    | 2             | "none: NOT CHECKED, no such file or folder"
-  binary     | "binary"  | 2             | "binary: NOT CHECKED, it isn't plain text in UTF-8, so save it as that"
+  binary     | "binary"  | 2             | "binary: {not_plain_text}"
 }
 
 type Batch = List<Sample> where 1 <= it.size <= 8
@@ -195,7 +231,6 @@ test "a draft's report doesn't depend on the others, and the worst sets the exit
   batch: Batch,
 ) with scenarios {
   with_tool(() => {
-    write_file("binary", "Term\0Governing law")
     result = check_files(batch.map(sample => sample.file).join(" "))
     expect result.stdout == batch.map(sample => check_files(sample.file).stdout).join("")
     expect result.stdout.lines().filter(line => not line.starts_with(" "))
@@ -207,10 +242,7 @@ test "a draft's report doesn't depend on the others, and the worst sets the exit
 test "a draft in RTF isn't passed as if it were plain text" with scenarios {
   with_tool(() => {
     write_file("rich", `{\rtf1\ansi Term\par Governing law\par A per\-petual licence\par}`)
-    expect check_files("rich") == CommandResult {
-      ..refusal("1 of 1 couldn't be checked"),
-      stdout: "rich: NOT CHECKED, it isn't plain text in UTF-8, so save it as that\n",
-    }
+    expect check_files("rich") == unchecked("1 of 1", "rich: {not_plain_text}")
   })
 }
 
@@ -236,15 +268,12 @@ test "a draft in another format isn't checked, but one that only resembles it is
   with_tool(() => {
     for opening in Opening.all {
       for margin in ["", "\u{feff}", "\r\n  ", "\u{feff}\n"] {
-        write_file("draft", "{margin}{opening.text}\nTerm\nGoverning law\n")
+        write_file("draft", "{margin}{opening.text}\n{sound_draft}")
         expect check_files("draft")
           == if opening.is_plain {
-            CommandResult { stdout: "draft: PASS\n" }
+            success()
           } else {
-            CommandResult {
-              ..refusal("1 of 1 couldn't be checked"),
-              stdout: "draft: NOT CHECKED, it isn't plain text in UTF-8, so save it as that\n",
-            }
+            unchecked("1 of 1", "draft: {not_plain_text}")
           }
       }
     }
@@ -273,13 +302,13 @@ test "a message is told by its header, wherever in it MIME-Version is, and never
     blank = sim.one_of(["", " \t", "\u{a0}"])
     top = if header.is_empty() { "Term" } else { header.map(line => line.text).join(end) }
     below = body.map(line => "{line.text}{end}").join("")
-    draft = "{margin}{top}{end}{blank}{end}{below}Term{end}Governing law"
+    draft = "{margin}{top}{end}{blank}{end}{below}Term{end}Fees{end}Governing law"
     write_file("draft", draft)
-    expect check_files("draft").stdout
+    expect check_files("draft")
       == if header.any(line => line.is_mime) {
-        "draft: NOT CHECKED, it isn't plain text in UTF-8, so save it as that\n"
+        unchecked("1 of 1", "draft: {not_plain_text}")
       } else {
-        "draft: PASS\n"
+        success()
       }
   })
 }
@@ -303,27 +332,17 @@ test "a saved web page or email isn't checked, but a memo is" with scenarios {
     write_file("memo", "From: Acme Ltd\nTo: Globex\n\nThe Client shall pay.\n")
     write_file("blank", "<Client name>\nThe Client shall pay.\n")
     write_file("annex", "The Client shall pay.\n\nEach message has the header\nMIME-Version: 1.0\n")
-    expect check_files("-p archive page mail memo blank annex") == CommandResult {
-      ..refusal("3 of 6 couldn't be checked"),
-      stdout: """
-        archive: NOT CHECKED, it isn't plain text in UTF-8, so save it as that
-        page: NOT CHECKED, it isn't plain text in UTF-8, so save it as that
-        mail: NOT CHECKED, it isn't plain text in UTF-8, so save it as that
+    expect check_files("-p archive page mail memo blank annex") == unchecked(
+      "3 of 6",
+      """
+        archive: {not_plain_text}
+        page: {not_plain_text}
+        mail: {not_plain_text}
         6 drafts: 3 with problems, 3 ready for a lawyer
-
         """,
-    }
+    )
   })
 }
-
-fn check_texts(template: Str, forbidden: Str, draft: Str) -> CommandResult {
-  write_file("template", template)
-  write_file("forbidden", forbidden)
-  write_file("draft", draft)
-  check_files("draft")
-}
-
-fn failure(report: Str) -> CommandResult { CommandResult { exit_code: 1, stdout: "{report}\n" } }
 
 const payment = "Payment\n- Fees and Payment\n"
 
@@ -374,8 +393,7 @@ test "a word that's split in those ways is still one word to a clause" with scen
         """)
     }
 
-    expect check_texts(template, "", "An exclu\u{1f}\nsive licence.\n")
-      == CommandResult { stdout: "draft: PASS\n" }
+    expect check_texts(template, "", "An exclu\u{1f}\nsive licence.\n") == success()
   })
 }
 
@@ -433,7 +451,7 @@ test "a clause isn't placed on part of a number that has commas, or Thai digits"
       """)
 
     sound = "Loss is capped at £1,000, in all.\nIn year 1, 500 units.\nข้อ ๑\nภายใน๕ วันทำการ\n"
-    expect check_texts(template, "", sound) == CommandResult { stdout: "draft: PASS\n" }
+    expect check_texts(template, "", sound) == success()
   })
 }
 
@@ -451,7 +469,7 @@ test "a clause isn't placed on part of a word that has an apostrophe" with scena
 
     sound = "The Client can't assign.\nThe 'Term' is a year.\nThe Client can terminate.\n"
       + "Sans exclusivité.\n"
-    expect check_texts(template, "", sound) == CommandResult { stdout: "draft: PASS\n" }
+    expect check_texts(template, "", sound) == success()
   })
 }
 
@@ -490,7 +508,7 @@ test "any other dash or dot ends a word, and a template may have comments" with 
       Governing Law- English law applies.
 
       """
-    expect check_texts(template, "", draft) == CommandResult { stdout: "draft: PASS\n" }
+    expect check_texts(template, "", draft) == success()
   })
 }
 
@@ -597,7 +615,7 @@ test "a heading counts alone on its line, or after any kind of label" with scena
       + "(a) Audit—Once a year.\r\n\u{c}B) Notices\r\n§ 7 Waiver: None.\r\nPart C\tInsurance\r\n"
       + "9 Force\r\n  Majeure. Neither is liable.\r\nSec-\r\ntion 10 Dis-\r\nputes\r\n"
       + "ARTICLE XX\r\nGOVERNING LAW"
-    expect check_texts(template, "", draft) == CommandResult { stdout: "draft: PASS\n" }
+    expect check_texts(template, "", draft) == success()
   })
 }
 
@@ -611,7 +629,7 @@ test "neither a contents page nor a mention puts a heading out of order" with sc
   with_tool(() => {
     draft = "{contents}1. DEFINITIONS\nFees: the sums due for the whole\nterm.\n"
       + "See clause 4, Governing Law.\n2. Term. One year, or in months 12\n3. Fees\nGoverning Law\n"
-    expect check_texts(four_clauses, "", draft) == CommandResult { stdout: "draft: PASS\n" }
+    expect check_texts(four_clauses, "", draft) == success()
   })
 }
 
@@ -703,7 +721,7 @@ test "before the body no clause counts, but a forbidden phrase does" with scenar
     (listed, forbidden) = ("1. Term\n2. Fees\n3. Liability Cap\n", "- unlimited liability\n")
     sound = "{listed}NOW, THEREFORE, this lasts a year.\n2. Fees\n3. Liability Cap\n"
       + "It is agreed that this is all.\n"
-    expect check_texts(with_openers, forbidden, sound) == CommandResult { stdout: "draft: PASS\n" }
+    expect check_texts(with_openers, forbidden, sound) == success()
 
     cut =
       "{listed}Whereas it has unlimited liability,\nIT IS AGREED:\n1. Term\nThe fees are waived.\n"
@@ -751,71 +769,31 @@ test "the start of the body can't be marked after a clause's name" with scenario
   })
 }
 
-const three_clauses =
-  "Term\n= Term\n\nPayment\n= Fees\n- The Client shall pay\n\n" + "Governing law\n= Governing Law\n"
-
-// The drafts a, c and e pass.
-fn with_batch(scene: fn()) {
-  sound = "1. Term\nOne year.\n2. Fees\nMonthly.\n3. Governing Law\nEngland.\n"
-  with_tool(() => {
-    write_file("t.txt", three_clauses)
-    write_file("f.txt", "- unlimited liability\n- in perpetuity\n")
-    write_file("a.txt", sound)
-    write_file("b.txt", "1. Fees\nMonthly.\n2. Term\nOne year.\n3. Governing Law\nEngland.\n")
-    write_file(
-      "c.txt",
-      "TERM\nTwo years.\nThe Client shall pay on time.\nGOVERNING LAW\nScotland.\n",
-    )
-    write_file(
-      "d.txt",
-      "1. Term\nIt lasts in perpetuity.\n2. Fees\nYou have unlimited liability.\n",
-    )
-    write_file("e.txt", sound)
-    scene()
-  })
-}
-
-const report_on_b = """
-  b.txt: FAIL, 1 problem
-    out of order: "Payment" should follow "Term"
-      line 1: "1. «Fees»"
-      line 3: "2. «Term»"
-  """
-
-const report_on_d = """
-  d.txt: FAIL, 3 problems
-    missing: "Governing law"
-      looked for heading "Governing Law"
-    forbidden: "in perpetuity"
-      line 2: "It lasts «in perpetuity»."
-    forbidden: "unlimited liability"
-      line 4: "You have «unlimited liability»."
-  """
-
 test "--problems-only leaves out the passes, and counts the batch" with scenarios {
-  with_batch(() => {
-    arguments = "-t t.txt -f f.txt a.txt d.txt c.txt b.txt e.txt"
-    expect run_command("--problems-only {arguments}")
-      == failure("{report_on_d}\n{report_on_b}\n5 drafts: 2 with problems, 3 ready for a lawyer")
-    expect run_command(arguments)
-      == failure("a.txt: PASS\n{report_on_d}\nc.txt: PASS\n{report_on_b}\ne.txt: PASS")
+  with_tool(() => {
+    drafts = "good bad unnumbered swapped twin"
+    expect run_command("--problems-only -t template -f forbidden {drafts}") == failure(
+      "{report_on_bad}\n{report_on_swapped}\n5 drafts: 2 with problems, 3 ready for a lawyer"
+    )
+    expect check_files(drafts)
+      == failure("good: PASS\n{report_on_bad}\nunnumbered: PASS\n{report_on_swapped}\ntwin: PASS")
   })
 }
 
 test "if every draft passes, -p prints only the count" with scenarios {
-  with_batch(() => {
-    expect run_command("-t t.txt -f f.txt -p a.txt c.txt")
-      == CommandResult { stdout: "2 drafts: 0 with problems, 2 ready for a lawyer\n" }
-    expect run_command("-p -t t.txt -f f.txt a.txt")
-      == CommandResult { stdout: "1 draft: 0 with problems, 1 ready for a lawyer\n" }
+  with_tool(() => {
+    expect check_files("-p good unnumbered")
+      == success("2 drafts: 0 with problems, 2 ready for a lawyer")
+    expect run_command("-p -t template -f forbidden good")
+      == success("1 draft: 0 with problems, 1 ready for a lawyer")
   })
 }
 
 test "-p shows a draft that only lacks the start of its body" with scenarios {
-  with_batch(() => {
-    write_file("t.txt", "> It is agreed\n{three_clauses}")
-    expect run_command("-t t.txt -p -f f.txt a.txt") == failure("""
-      a.txt: FAIL, 1 problem
+  with_tool(() => {
+    write_file("template", "> It is agreed\n{three_clauses}")
+    expect run_command("-t template -p -f forbidden good") == failure("""
+      good: FAIL, 1 problem
         missing: the start of the body
           looked for "It is agreed"
       1 draft: 1 with problems, 0 ready for a lawyer
@@ -824,35 +802,35 @@ test "-p shows a draft that only lacks the start of its body" with scenarios {
 }
 
 test "a draft that's named twice is shown and counted twice" with scenarios {
-  with_batch(() => {
-    expect run_command("-t t.txt -f f.txt b.txt a.txt b.txt --problems-only")
-      == failure("{report_on_b}\n{report_on_b}\n3 drafts: 2 with problems, 1 ready for a lawyer")
+  with_tool(() => {
+    expect check_files("swapped good swapped --problems-only") == failure(
+      "{report_on_swapped}\n{report_on_swapped}\n3 drafts: 2 with problems, 1 ready for a lawyer"
+    )
   })
 }
 
 test "-p shows a draft that couldn't be checked, and doesn't count it as ready" with scenarios {
   with_tool(() => {
-    expect check_files("-p none good") == CommandResult {
-      ..refusal("1 of 2 couldn't be checked"),
-      stdout: """
+    expect check_files("-p none good") == unchecked(
+      "1 of 2",
+      """
         none: NOT CHECKED, no such file or folder
         2 drafts: 1 with problems, 1 ready for a lawyer
-
         """,
-    }
+    )
   })
 }
 
 test "nothing is counted if the command or a list is refused" with scenarios {
-  with_batch(() => {
+  with_tool(() => {
     expect check_files("-p") == refusal("DRAFT: name at least one draft (see --help)")
     expect check_files("--problems-only=yes good")
       == refusal("--problems-only doesn't take a value (see --help)")
-    expect run_command("-p -t none -f f.txt a.txt") == refusal("none: no such file or folder")
+    expect run_command("-p -t none -f forbidden good") == refusal("none: no such file or folder")
 
-    write_file("f.txt", "- \"in perpetuity\"\n")
-    expect run_command("-p -t t.txt -f f.txt a.txt") == refusal(
-      "f.txt: line 1: a phrase can't both begin and end with a quotation mark, so remove them"
+    write_file("forbidden", "- \"in perpetuity\"\n")
+    expect run_command("-p -t template -f forbidden good") == refusal(
+      "forbidden: line 1: a phrase can't both begin and end with a quotation mark, so remove them"
     )
   })
 }
@@ -871,7 +849,6 @@ test "the help gives --problems-only" with scenarios {
 
 test "in any batch, -p only takes out the passes and adds the count" (batch: Batch) with scenarios {
   with_tool(() => {
-    write_file("binary", "Term\0Governing law")
     drafts = batch.map(sample => sample.file).join(" ")
     in_full = check_files(drafts)
     shown = in_full.stdout.replace("good: PASS\n", "")
