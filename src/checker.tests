@@ -3,14 +3,14 @@ import ./model
 import ./rules { Violation }
 
 // The findings, with their spans led back to the draft as it was written.
-data Checked {
+pub data Checked {
   placements: List<Span?>,
   missing: List<Size>,
   violations: List<Violation>,
   forbidden: List<Forbidden>,
 }
 
-fn check_draft(template: Str, forbidden: Str, text: Str) -> Checked {
+pub fn check_draft(template: Str, forbidden: Str, text: Str) -> Checked {
   checker = Checker(Policy(policy.parse_template(template), policy.parse_forbidden(forbidden)))
   draft = folding.fold(text)
   findings = checker.check(draft)
@@ -158,43 +158,6 @@ test "a phrase is found however it's wrapped or spaced" (first: Unit, rest: List
   findings = check_draft("A\n- {phrase}", "- {phrase}", draft)
   expect findings.placements == [whole]
   expect findings.forbidden == [Forbidden { phrase: 0, span: whole }]
-}
-
-// What comes along with a phrase that's copied from a list or a sentence in a memo. Word's own
-// bullets are private characters.
-const copied_bullets: List<Text> = ["", "- ", "– ", "* ", "•", "\u{200b}• "]
-  + "•‣⁃◦∙·・▪■□●○◆►❖➢➤✓\u{f0a7}\u{f0b7}\u{f0d8}".char_list().map(c => "{c}\t")
-
-const copied_quotes: List<(Text, Text)> = [
-  ("", ""),
-  ("\"", "\""),
-  ("‘", "’"),
-  ("„", "“"),
-  ("«", "»"),
-  ("«\u{a0}", "\u{a0}»"),
-  ("»", "«"),
-]
-
-const copied_endings: List<Text> =
-  ["", "...", " ;", ", ", ".\u{200b}"] + ",;:.，；：．、。،؛".char_list().map(c => "{c}")
-
-test "a phrase that's copied with its punctuation is refused, or else finds the bare words" {
-  words = "unlimited liability"
-  for bullet in copied_bullets {
-    for (open, close) in copied_quotes {
-      for ending in copied_endings {
-        for copied in ["{open}{words}{ending}{close}", "{open}{words}{close}{ending}"] {
-          line = "- {bullet}{copied}"
-          findings = check_draft("A\n- a", "- b\n{line}", words) catch policy.Invalid(e) {
-            expect e.line == 2 and line != "- {words}"
-            continue
-          }
-
-          expect findings.forbidden.any(found => found.phrase == 1)
-        }
-      }
-    }
-  }
 }
 
 test "an uncommon dash or a control character hides no phrase" {

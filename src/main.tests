@@ -49,19 +49,6 @@ test "a draft that can't be read doesn't pass, or stop the others" with scenario
   })
 }
 
-test "nothing is checked against a list that is missing or wrong" with scenarios {
-  with_tool(() => {
-    write_file("empty", "")
-    expect run_command("-t template -f none good") == refusal("none: no such file or folder")
-    expect run_command("-t empty -f forbidden good")
-      == refusal("empty: the template lists no clauses")
-    expect run_command("-t forbidden -f template good")
-      == refusal("forbidden: line 1: a phrase comes before any clause's name")
-    expect run_command("-t template -f template good")
-      == refusal("template: line 1: expected a line of the form \"- PHRASE\"")
-  })
-}
-
 test "both lists and a draft are required" with scenarios {
   with_tool(() => {
     for arguments in ["-t template good", "-f forbidden good", "-t template -f forbidden"] {
@@ -371,82 +358,6 @@ test "an odd apostrophe hides no phrase" with scenarios {
   })
 }
 
-test "a slip that would turn a check off is refused, with how to put it right" with scenarios {
-  with_tool(() => {
-    expect check_texts(
-      payment,
-      "- unlimited liability\n- “in perpetuity”\n",
-      "Fees and Payment\nThe licence runs in perpetuity.\n",
-    )
-      == refusal(
-        "forbidden: line 2: a phrase can't both begin and end with a quotation mark, so remove them"
-      )
-    expect check_texts(
-      payment,
-      "# Never accepted\n- unlimited liability\n- sole discretion  # per policy\n",
-      "Fees and Payment\nAt its sole discretion.\n",
-    )
-      == refusal(
-        "forbidden: line 3: move the comment to a line of its own, or if the # is part of the phrase, remove the space before it"
-      )
-    expect check_texts(payment, "- non-\n", "Fees and Payment\nA non-compete applies.\n")
-      == refusal(
-        "forbidden: line 1: a phrase can't end with a dash, so remove it or add the rest of the phrase"
-      )
-    expect check_texts("{payment}\n# Insurance\n- Insurance\n", "", "Insurance\n") == refusal(
-      "template: line 4: if this is a clause's name, remove the #, and if it's a comment, move it above the clause's phrases"
-    )
-  })
-}
-
-test "punctuation that's copied into the forbidden list is refused, with what to remove"
-    with scenarios {
-  last_mark = "a forbidden phrase can't end with a comma, semicolon, colon or dot, so remove it"
-  with_tool(() => {
-    draft =
-      "Fees and Payment\nIt is granted in perpetuity to you, with unlimited liability for loss.\n"
-    for (wording, message) in [
-      ("\"in perpetuity\",", last_mark),
-      ("unlimited liability;", last_mark),
-      ("Acme Inc.", last_mark),
-      ("«unlimited liability»", "a forbidden phrase can't stand between « and », so remove them"),
-      ("• unlimited liability", "a forbidden phrase can't begin with a bullet, so remove it"),
-    ] {
-      expect check_texts(payment, "# Never accepted\n- sole discretion\n- {wording}\n", draft)
-        == refusal("forbidden: line 3: {message}")
-    }
-  })
-}
-
-test "other punctuation in the forbidden list is fine, and so is any in a template" with scenarios {
-  with_tool(() => {
-    template = "> It is agreed:\nPayment\n- The Client shall pay.\n"
-    forbidden = "- \"as is\" basis\n- 100%\n- Acme Inc\n- 500 units\n- Supplier can\n"
-    draft = """
-      It is agreed:
-      The Client shall pay.
-      Sold on an "as is" basis.
-      Pay 100% to Acme Inc. now.
-      Buy 1,500 units.
-      The Supplier can't leave.
-
-      """
-    expect check_texts(template, forbidden, draft) == failure("""
-      draft: FAIL, 5 problems
-        forbidden: ""as is" basis"
-          line 3: "Sold on an «"as is" basis»."
-        forbidden: "100%"
-          line 4: "Pay «100%» to Acme Inc. now."
-        forbidden: "Acme Inc"
-          line 4: "Pay 100% to «Acme Inc». now."
-        forbidden: "500 units"
-          line 5: "Buy 1,«500 units»."
-        forbidden: "Supplier can"
-          line 6: "The «Supplier can»'t leave."
-      """)
-  })
-}
-
 // Returns a template with a clause for each of these headings.
 fn headed(names: [Str]) -> Text { names.map(name => "{name}\n= {name}\n").join("") }
 
@@ -473,16 +384,6 @@ test "neither a contents page nor a mention puts a heading out of order" with sc
     draft = "{contents}1. DEFINITIONS\nFees: the sums due for the whole\nterm.\n"
       + "See clause 4, Governing Law.\n2. Term. One year, or in months 12\n3. Fees\nGoverning Law\n"
     expect check_texts(four_clauses, "", draft) == success()
-  })
-}
-
-test "a divider of equals signs, or a heading in the forbidden list, is refused" with scenarios {
-  with_tool(() => {
-    expect check_texts("Term\n- Term\n=== Money ===\n- Fees\n", "", "Term\nFees\n") == refusal(
-      "template: line 3: a phrase after = or > can't begin with either, and a divider has to begin with #"
-    )
-    expect check_texts("Term\n= Term\n", "- in perpetuity\n= Exclusivity\n", "Term\n")
-      == refusal("forbidden: line 2: expected a line of the form \"- PHRASE\"")
   })
 }
 
@@ -600,15 +501,6 @@ test "if nothing opens the body, that's the first problem, and all the draft is 
           line 2: "1. «Fees»"
           line 3: "2. «Term»"
       """)
-  })
-}
-
-test "the start of the body can't be marked after a clause's name" with scenarios {
-  with_tool(() => {
-    expect check_texts("Term\n- Term\n> It is agreed\n- Fees\n", "", "It is agreed\nTerm\nFees\n")
-      == refusal(
-        "template: line 3: a line of the form \"> PHRASE\" has to come before the first clause's name"
-      )
   })
 }
 

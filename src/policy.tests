@@ -1,3 +1,6 @@
+import server/scenarios { run_command, write_file }
+import ./checker { check_draft }
+import ./command { check_texts, failure, refusal, with_tool }
 import ./model
 
 test "a template lists clauses, each with its phrases" {
@@ -318,4 +321,153 @@ test "any number of phrases may open the body, before the first clause's name" {
   expect parse_template(">> a\nA\n- a") fails Invalid { line: 1, mistake: :second_sign }
   expect parse_template(">= a\nA\n- a") fails Invalid { line: 1, mistake: :second_sign }
   expect parse_forbidden("> a") fails Invalid { line: 1, mistake: :not_a_phrase }
+}
+
+// What comes along with a phrase that's copied from a list or a sentence in a memo. Word's own
+// bullets are private characters.
+const copied_bullets: List<Text> = ["", "- ", "– ", "* ", "•", "\u{200b}• "]
+  + "•‣⁃◦∙·・▪■□●○◆►❖➢➤✓\u{f0a7}\u{f0b7}\u{f0d8}".char_list().map(c => "{c}\t")
+
+const copied_quotes: List<(Text, Text)> = [
+  ("", ""),
+  ("\"", "\""),
+  ("‘", "’"),
+  ("„", "“"),
+  ("«", "»"),
+  ("«\u{a0}", "\u{a0}»"),
+  ("»", "«"),
+]
+
+const copied_endings: List<Text> =
+  ["", "...", " ;", ", ", ".\u{200b}"] + ",;:.，；：．、。،؛".char_list().map(c => "{c}")
+
+test "a phrase that's copied with its punctuation is refused, or else finds the bare words" {
+  words = "unlimited liability"
+  for bullet in copied_bullets {
+    for (open, close) in copied_quotes {
+      for ending in copied_endings {
+        for copied in ["{open}{words}{ending}{close}", "{open}{words}{close}{ending}"] {
+          line = "- {bullet}{copied}"
+          findings = check_draft("A\n- a", "- b\n{line}", words) catch Invalid(e) {
+            expect e.line == 2 and line != "- {words}"
+            continue
+          }
+
+          expect findings.forbidden.any(found => found.phrase == 1)
+        }
+      }
+    }
+  }
+}
+
+// What the command says about a list.
+
+const payment = "Payment\n- Fees and Payment\n"
+
+test "nothing is checked against a list that is missing or wrong" with scenarios {
+  with_tool(() => {
+    write_file("empty", "")
+    expect run_command("-t template -f none good") == refusal("none: no such file or folder")
+    expect run_command("-t empty -f forbidden good")
+      == refusal("empty: the template lists no clauses")
+    expect run_command("-t forbidden -f template good")
+      == refusal("forbidden: line 1: a phrase comes before any clause's name")
+    expect run_command("-t template -f template good")
+      == refusal("template: line 1: expected a line of the form \"- PHRASE\"")
+  })
+}
+
+test "a slip that would turn a check off is refused, with how to put it right" with scenarios {
+  with_tool(() => {
+    expect check_texts(
+      payment,
+      "- unlimited liability\n- “in perpetuity”\n",
+      "Fees and Payment\nThe licence runs in perpetuity.\n",
+    )
+      == refusal(
+        "forbidden: line 2: a phrase can't both begin and end with a quotation mark, so remove them"
+      )
+    expect check_texts(
+      payment,
+      "# Never accepted\n- unlimited liability\n- sole discretion  # per policy\n",
+      "Fees and Payment\nAt its sole discretion.\n",
+    )
+      == refusal(
+        "forbidden: line 3: move the comment to a line of its own, or if the # is part of the phrase, remove the space before it"
+      )
+    expect check_texts(payment, "- non-\n", "Fees and Payment\nA non-compete applies.\n")
+      == refusal(
+        "forbidden: line 1: a phrase can't end with a dash, so remove it or add the rest of the phrase"
+      )
+    expect check_texts("{payment}\n# Insurance\n- Insurance\n", "", "Insurance\n") == refusal(
+      "template: line 4: if this is a clause's name, remove the #, and if it's a comment, move it above the clause's phrases"
+    )
+  })
+}
+
+test "a divider of equals signs, or a heading in the forbidden list, is refused" with scenarios {
+  with_tool(() => {
+    expect check_texts("Term\n- Term\n=== Money ===\n- Fees\n", "", "Term\nFees\n") == refusal(
+      "template: line 3: a phrase after = or > can't begin with either, and a divider has to begin with #"
+    )
+    expect check_texts("Term\n= Term\n", "- in perpetuity\n= Exclusivity\n", "Term\n")
+      == refusal("forbidden: line 2: expected a line of the form \"- PHRASE\"")
+  })
+}
+
+test "the start of the body can't be marked after a clause's name" with scenarios {
+  with_tool(() => {
+    expect check_texts("Term\n- Term\n> It is agreed\n- Fees\n", "", "It is agreed\nTerm\nFees\n")
+      == refusal(
+        "template: line 3: a line of the form \"> PHRASE\" has to come before the first clause's name"
+      )
+  })
+}
+
+test "punctuation that's copied into the forbidden list is refused, with what to remove"
+    with scenarios {
+  last_mark = "a forbidden phrase can't end with a comma, semicolon, colon or dot, so remove it"
+  with_tool(() => {
+    draft =
+      "Fees and Payment\nIt is granted in perpetuity to you, with unlimited liability for loss.\n"
+    for (wording, message) in [
+      ("\"in perpetuity\",", last_mark),
+      ("unlimited liability;", last_mark),
+      ("Acme Inc.", last_mark),
+      ("«unlimited liability»", "a forbidden phrase can't stand between « and », so remove them"),
+      ("• unlimited liability", "a forbidden phrase can't begin with a bullet, so remove it"),
+    ] {
+      expect check_texts(payment, "# Never accepted\n- sole discretion\n- {wording}\n", draft)
+        == refusal("forbidden: line 3: {message}")
+    }
+  })
+}
+
+test "other punctuation in the forbidden list is fine, and so is any in a template" with scenarios {
+  with_tool(() => {
+    template = "> It is agreed:\nPayment\n- The Client shall pay.\n"
+    forbidden = "- \"as is\" basis\n- 100%\n- Acme Inc\n- 500 units\n- Supplier can\n"
+    draft = """
+      It is agreed:
+      The Client shall pay.
+      Sold on an "as is" basis.
+      Pay 100% to Acme Inc. now.
+      Buy 1,500 units.
+      The Supplier can't leave.
+
+      """
+    expect check_texts(template, forbidden, draft) == failure("""
+      draft: FAIL, 5 problems
+        forbidden: ""as is" basis"
+          line 3: "Sold on an «"as is" basis»."
+        forbidden: "100%"
+          line 4: "Pay «100%» to Acme Inc. now."
+        forbidden: "Acme Inc"
+          line 4: "Pay 100% to «Acme Inc». now."
+        forbidden: "500 units"
+          line 5: "Buy 1,«500 units»."
+        forbidden: "Supplier can"
+          line 6: "The «Supplier can»'t leave."
+      """)
+  })
 }
