@@ -1,4 +1,6 @@
 import sim
+import server/scenarios
+import ./command { check_texts, failure, success, with_tool }
 import ./model
 import ./rules { Violation }
 
@@ -307,4 +309,64 @@ test "a phrase that starts before the body doesn't count, even if it ends in it"
 
 test "the start of the body doesn't begin a line" {
   expect check_draft("> Agreed:\nA\n= Term", "", "Agreed: 1. Term").missing == [0]
+}
+
+const with_openers = """
+  > It is agreed
+  # > Whereas
+  > Now, therefore
+
+  Term
+  = Term
+  # = Duration
+  - This lasts
+  Fees
+  = Fees
+  Liability
+  - Liability Cap
+
+  """
+
+test "before the body no clause counts, but a forbidden phrase does" with scenarios {
+  with_tool(() => {
+    (listed, forbidden) = ("1. Term\n2. Fees\n3. Liability Cap\n", "- unlimited liability\n")
+    sound = "{listed}NOW, THEREFORE, this lasts a year.\n2. Fees\n3. Liability Cap\n"
+      + "It is agreed that this is all.\n"
+    expect check_texts(with_openers, forbidden, sound) == success()
+
+    cut =
+      "{listed}Whereas it has unlimited liability,\nIT IS AGREED:\n1. Term\nThe fees are waived.\n"
+    expect check_texts(with_openers, forbidden, cut) == failure("""
+      draft: FAIL, 3 problems
+        missing: "Fees"
+          looked for heading "Fees"
+          mentioned on line 7: "The «fees» are waived."
+        missing: "Liability"
+          looked for "Liability Cap"
+          mentioned on line 3: "3. «Liability Cap»"
+        forbidden: "unlimited liability"
+          line 4: "Whereas it has «unlimited liability»,"
+      """)
+  })
+}
+
+test "if nothing opens the body, that's the first problem, and all the draft is read"
+    with scenarios {
+  with_tool(() => {
+    expect check_texts(with_openers, "", "1. Term\n2. Fees\n3. Liability Cap\n") == failure("""
+      draft: FAIL, 1 problem
+        missing: the start of the body
+          looked for "It is agreed" or "Now, therefore"
+      """)
+    expect check_texts(with_openers, "", "A permit is agreed.\n1. Fees\n2. Term\n") == failure("""
+      draft: FAIL, 3 problems
+        missing: the start of the body
+          looked for "It is agreed" or "Now, therefore"
+        missing: "Liability"
+          looked for "Liability Cap"
+        out of order: "Fees" should follow "Term"
+          line 2: "1. «Fees»"
+          line 3: "2. «Term»"
+      """)
+  })
 }

@@ -1,3 +1,6 @@
+import server/scenarios
+import ./command { check_texts, failure, success, with_tool }
+
 // Whether the phrase stands as a heading somewhere in the draft.
 fn counts(draft: Str, phrase: Str = "Term") -> Bool {
   folded = folding.fold(draft)
@@ -106,4 +109,92 @@ test "a line goes on after a hyphenated word" {
   expect_lines(["4. Term: Ser-\nvice   12", "See Sec-\ntion 4. Term", "Da-\nta. Term"], false)
   expect_lines(["4. 保-\n密", "4. 保密 -\n条"], true, "保密")
   expect_lines(["4. 保密-\n条", "条-\n保密", "保密\u{ad}\n条"], false, "保密")
+}
+
+// What the command makes of headings.
+
+// Returns a template with a clause for each of these headings.
+fn headed(names: [Str]) -> Text { names.map(name => "{name}\n= {name}\n").join("") }
+
+test "a heading counts alone on its line, or after any kind of label" with scenarios {
+  with_tool(() => {
+    template = headed(["Scope", "Term", "Fees", "Audit", "Notices", "Waiver", "Insurance"])
+      + headed(["Force Majeure", "Disputes", "Governing Law"])
+    draft = "\u{feff}  Scope \r\nARTICLE XIV – TERM\r\nsection 4.3: Fees.\r\n"
+      + "(a) Audit—Once a year.\r\n\u{c}B) Notices\r\n§ 7 Waiver: None.\r\nPart C\tInsurance\r\n"
+      + "9 Force\r\n  Majeure. Neither is liable.\r\nSec-\r\ntion 10 Dis-\r\nputes\r\n"
+      + "ARTICLE XX\r\nGOVERNING LAW"
+    expect check_texts(template, "", draft) == success()
+  })
+}
+
+const four_clauses = "Definitions\n= Definitions\nTerm\n= Term\n- This lasts\nFees\n= Fees\n"
+  + "Law\n= Governing Law\n"
+
+const contents =
+  "Contents\n1. Definitions.......2\n2. Term: Renewal\t3\n3. Fees . . . 4\n4. Governing Law.… 5\n\n"
+
+test "neither a contents page nor a mention puts a heading out of order" with scenarios {
+  with_tool(() => {
+    draft = "{contents}1. DEFINITIONS\nFees: the sums due for the whole\nterm.\n"
+      + "See clause 4, Governing Law.\n2. Term. One year, or in months 12\n3. Fees\nGoverning Law\n"
+    expect check_texts(four_clauses, "", draft) == success()
+  })
+}
+
+test "a clause that's been cut is missing, though the contents page has it" with scenarios {
+  with_tool(() => {
+    draft = "{contents}1. Definitions\n2. Governing Law\n3. Fees: £5 a day.\n"
+    expect check_texts(four_clauses, "", draft) == failure("""
+      draft: FAIL, 2 problems
+        missing: "Term"
+          looked for heading "Term" or "This lasts"
+          mentioned on line 3: "2. «Term»: Renewal 3"
+        out of order: "Law" should follow "Fees"
+          line 8: "2. «Governing Law»"
+          line 9: "3. «Fees»: £5 a day."
+      """)
+  })
+}
+
+test "a missing clause shows its first mention, if it has one in whole words" with scenarios {
+  with_tool(() => {
+    template = "Term\n= Term\n= Duration\n"
+      + headed(["Fees", "Audit", "Notices", "Waiver"])
+      + "Law\n= Governing Law\n"
+    draft = """
+      4. Term and Renewal
+      It runs for
+      a term.
+      Fees: the sums due.
+      See 6. Audit.
+      7. Notices: Ser-
+      vice   12
+      8. Non-waiver
+      Section 9 (Governing Law)
+
+      """
+    expect check_texts(template, "", draft) == failure("""
+      draft: FAIL, 6 problems
+        missing: "Term"
+          looked for heading "Term" or heading "Duration"
+          mentioned on line 1: "4. «Term» and Renewal"
+        missing: "Fees"
+          looked for heading "Fees"
+          mentioned on line 4: "«Fees»: the sums due."
+        missing: "Audit"
+          looked for heading "Audit"
+          mentioned on line 5: "See 6. «Audit»."
+        missing: "Notices"
+          looked for heading "Notices"
+          mentioned on line 6: "7. «Notices»: Ser-"
+        missing: "Waiver"
+          looked for heading "Waiver"
+        missing: "Law"
+          looked for heading "Governing Law"
+          mentioned on line 9: "Section 9 («Governing Law»)"
+      """)
+    expect check_texts("A\n= Term of use\n= Term\n", "", "The term of use").stdout
+      .ends_with("mentioned on line 1: \"The «term» of use\"\n")
+  })
 }

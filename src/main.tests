@@ -358,152 +358,6 @@ test "an odd apostrophe hides no phrase" with scenarios {
   })
 }
 
-// Returns a template with a clause for each of these headings.
-fn headed(names: [Str]) -> Text { names.map(name => "{name}\n= {name}\n").join("") }
-
-test "a heading counts alone on its line, or after any kind of label" with scenarios {
-  with_tool(() => {
-    template = headed(["Scope", "Term", "Fees", "Audit", "Notices", "Waiver", "Insurance"])
-      + headed(["Force Majeure", "Disputes", "Governing Law"])
-    draft = "\u{feff}  Scope \r\nARTICLE XIV – TERM\r\nsection 4.3: Fees.\r\n"
-      + "(a) Audit—Once a year.\r\n\u{c}B) Notices\r\n§ 7 Waiver: None.\r\nPart C\tInsurance\r\n"
-      + "9 Force\r\n  Majeure. Neither is liable.\r\nSec-\r\ntion 10 Dis-\r\nputes\r\n"
-      + "ARTICLE XX\r\nGOVERNING LAW"
-    expect check_texts(template, "", draft) == success()
-  })
-}
-
-const four_clauses = "Definitions\n= Definitions\nTerm\n= Term\n- This lasts\nFees\n= Fees\n"
-  + "Law\n= Governing Law\n"
-
-const contents =
-  "Contents\n1. Definitions.......2\n2. Term: Renewal\t3\n3. Fees . . . 4\n4. Governing Law.… 5\n\n"
-
-test "neither a contents page nor a mention puts a heading out of order" with scenarios {
-  with_tool(() => {
-    draft = "{contents}1. DEFINITIONS\nFees: the sums due for the whole\nterm.\n"
-      + "See clause 4, Governing Law.\n2. Term. One year, or in months 12\n3. Fees\nGoverning Law\n"
-    expect check_texts(four_clauses, "", draft) == success()
-  })
-}
-
-test "a clause that's been cut is missing, though the contents page has it" with scenarios {
-  with_tool(() => {
-    draft = "{contents}1. Definitions\n2. Governing Law\n3. Fees: £5 a day.\n"
-    expect check_texts(four_clauses, "", draft) == failure("""
-      draft: FAIL, 2 problems
-        missing: "Term"
-          looked for heading "Term" or "This lasts"
-          mentioned on line 3: "2. «Term»: Renewal 3"
-        out of order: "Law" should follow "Fees"
-          line 8: "2. «Governing Law»"
-          line 9: "3. «Fees»: £5 a day."
-      """)
-  })
-}
-
-test "a missing clause shows its first mention, if it has one in whole words" with scenarios {
-  with_tool(() => {
-    template = "Term\n= Term\n= Duration\n"
-      + headed(["Fees", "Audit", "Notices", "Waiver"])
-      + "Law\n= Governing Law\n"
-    draft = """
-      4. Term and Renewal
-      It runs for
-      a term.
-      Fees: the sums due.
-      See 6. Audit.
-      7. Notices: Ser-
-      vice   12
-      8. Non-waiver
-      Section 9 (Governing Law)
-
-      """
-    expect check_texts(template, "", draft) == failure("""
-      draft: FAIL, 6 problems
-        missing: "Term"
-          looked for heading "Term" or heading "Duration"
-          mentioned on line 1: "4. «Term» and Renewal"
-        missing: "Fees"
-          looked for heading "Fees"
-          mentioned on line 4: "«Fees»: the sums due."
-        missing: "Audit"
-          looked for heading "Audit"
-          mentioned on line 5: "See 6. «Audit»."
-        missing: "Notices"
-          looked for heading "Notices"
-          mentioned on line 6: "7. «Notices»: Ser-"
-        missing: "Waiver"
-          looked for heading "Waiver"
-        missing: "Law"
-          looked for heading "Governing Law"
-          mentioned on line 9: "Section 9 («Governing Law»)"
-      """)
-    expect check_texts("A\n= Term of use\n= Term\n", "", "The term of use").stdout
-      .ends_with("mentioned on line 1: \"The «term» of use\"\n")
-  })
-}
-
-const with_openers = """
-  > It is agreed
-  # > Whereas
-  > Now, therefore
-
-  Term
-  = Term
-  # = Duration
-  - This lasts
-  Fees
-  = Fees
-  Liability
-  - Liability Cap
-
-  """
-
-test "before the body no clause counts, but a forbidden phrase does" with scenarios {
-  with_tool(() => {
-    (listed, forbidden) = ("1. Term\n2. Fees\n3. Liability Cap\n", "- unlimited liability\n")
-    sound = "{listed}NOW, THEREFORE, this lasts a year.\n2. Fees\n3. Liability Cap\n"
-      + "It is agreed that this is all.\n"
-    expect check_texts(with_openers, forbidden, sound) == success()
-
-    cut =
-      "{listed}Whereas it has unlimited liability,\nIT IS AGREED:\n1. Term\nThe fees are waived.\n"
-    expect check_texts(with_openers, forbidden, cut) == failure("""
-      draft: FAIL, 3 problems
-        missing: "Fees"
-          looked for heading "Fees"
-          mentioned on line 7: "The «fees» are waived."
-        missing: "Liability"
-          looked for "Liability Cap"
-          mentioned on line 3: "3. «Liability Cap»"
-        forbidden: "unlimited liability"
-          line 4: "Whereas it has «unlimited liability»,"
-      """)
-  })
-}
-
-test "if nothing opens the body, that's the first problem, and all the draft is read"
-    with scenarios {
-  with_tool(() => {
-    expect check_texts(with_openers, "", "1. Term\n2. Fees\n3. Liability Cap\n") == failure("""
-      draft: FAIL, 1 problem
-        missing: the start of the body
-          looked for "It is agreed" or "Now, therefore"
-      """)
-    expect check_texts(with_openers, "", "A permit is agreed.\n1. Fees\n2. Term\n") == failure("""
-      draft: FAIL, 3 problems
-        missing: the start of the body
-          looked for "It is agreed" or "Now, therefore"
-        missing: "Liability"
-          looked for "Liability Cap"
-        out of order: "Fees" should follow "Term"
-          line 2: "1. «Fees»"
-          line 3: "2. «Term»"
-      """)
-  })
-}
-
 test "--problems-only leaves out the passes, and counts the batch" with scenarios {
   with_tool(() => {
     drafts = "good bad unnumbered swapped twin"
