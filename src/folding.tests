@@ -1,3 +1,6 @@
+import server/scenarios
+import ./command { check_texts, failure, with_tool }
+
 test "case is ignored, in any alphabet" {
   expect key_of("Governing LAW") == "governing law"
   expect key_of("RÉSILIATION") == key_of("résiliation")
@@ -330,4 +333,77 @@ test "a dash that was left out can be found, unless it only split a word" {
   expect folded.text == "1.2 abcd"
   expect [(0, 6), (0, 8), (6, 7), (7, 8), (8, 9)].map(((from, to)) => folded.first_dash(from, to))
     == [none, 6, 6, 7, none]
+}
+
+// What the command finds once a draft is folded.
+
+const payment = "Payment\n- Fees and Payment\n"
+
+test "a word that's split at a line's end hides no phrase" with scenarios {
+  with_tool(() => {
+    draft = "1. Fees and Pay-\nment\nThe Client accepts unlim-\n  ited liability.\n"
+      + "A non-\ncompete applies.\n"
+    expect check_texts(payment, "- unlimited liability\n- non-compete\n", draft) == failure("""
+      draft: FAIL, 2 problems
+        forbidden: "unlimited liability"
+          line 3: "The Client accepts «unlim- ited liability»."
+        forbidden: "non-compete"
+          line 5: "A «non- compete» applies."
+      """)
+  })
+}
+
+test "Word's optional hyphen, a page break or a soft line break hides no phrase" with scenarios {
+  with_tool(() => {
+    (template, forbidden) = ("Payment\n- The Client shall pay\n", "- unlimited liability\n")
+    optional = "The Client shall pay.\nIt has unlim\u{1f}\nited liability.\n"
+    expect check_texts(template, forbidden, optional) == failure("""
+      draft: FAIL, 1 problem
+        forbidden: "unlimited liability"
+          line 2: "It has «unlim\u{fffd} ited liability»."
+      """)
+
+    broken = "The Client shall pay.\nIt has unlim\u{ad}\u{c}ited liability.\n"
+      + "We have unlim\u{ad}\u{b}ited liability.\n"
+    expect check_texts(template, forbidden, broken) == failure("""
+      draft: FAIL, 2 problems
+        forbidden: "unlimited liability"
+          line 2: "It has «unlim\u{ad} ited liability»."
+        forbidden: "unlimited liability"
+          line 3: "We have «unlim\u{ad} ited liability»."
+      """)
+  })
+}
+
+test "a dash between two letters makes no difference, but isn't a space" with scenarios {
+  with_tool(() => {
+    draft = "Fees and Pay\u{ad}\nment\nNo noncompete.\nNo non – compete.\nNo non-com-\r\npete.\n"
+      + "No third-party rights.\n"
+    expect check_texts(payment, "- non-compete\n- noncompete\n- third party\n", draft)
+      == failure("""
+        draft: FAIL, 3 problems
+          forbidden: "non-compete"
+            line 3: "No «noncompete»."
+          forbidden: "non-compete"
+            line 4: "No «non – compete»."
+          forbidden: "non-compete"
+            line 5: "No «non-com- pete»."
+        """)
+  })
+}
+
+test "an odd apostrophe hides no phrase" with scenarios {
+  with_tool(() => {
+    draft = "Fees and Payment\nAt the Supplier´s option.\nAt the Supplierʼs option.\n"
+      + "At the Supplier`s option.\n"
+    expect check_texts(payment, "- Supplier's option\n", draft) == failure("""
+      draft: FAIL, 3 problems
+        forbidden: "Supplier's option"
+          line 2: "At the «Supplier´s option»."
+        forbidden: "Supplier's option"
+          line 3: "At the «Supplierʼs option»."
+        forbidden: "Supplier's option"
+          line 4: "At the «Supplier`s option»."
+      """)
+  })
 }

@@ -4,7 +4,6 @@ import ./command {
   check_files, check_texts, failure, not_plain_text, refusal, sound_draft, success, three_clauses,
   unchecked, with_tool,
 }
-import ./model
 
 const report_on_swapped = """
   swapped: FAIL, 1 problem
@@ -75,84 +74,6 @@ test "a second list is refused, and doesn't replace the first" with scenarios {
   })
 }
 
-// Each side of the marked words is the rest of their line. Only a long one may be cut, at its far
-// end, and … has to show that. The ^ and $ keep a space at that end, which a cut may leave.
-fn expect_citation(printed: Str, lead: Str, citation: model.Citation) {
-  model.Citation { line, before, words, after } = citation
-  (label, some(quotation)) = printed.cut(':') else panic("this isn't a citation: {printed}")
-  expect label == "    {lead}line {line}"
-
-  marked = model.squeezed("«{words}»")
-  (left, some(right)) = quotation.cut_text(marked) else panic("{marked} isn't in {printed}")
-  if before.size > 40 {
-    expect left.strip_prefix(" \"…") is some(part)
-      and model.squeezed("^{before}«").ends_with("{part}«")
-  } else {
-    expect "{left}«" == " \"{model.squeezed("{before}«")}"
-  }
-
-  if after.size > 40 {
-    expect right.strip_suffix("…\"") is some(part)
-      and model.squeezed("»{after}$").starts_with("»{part}")
-  } else {
-    expect "»{right}" == "{model.squeezed("»{after}")}\""
-  }
-}
-
-fn expect_report(draft: [model.Piece], template: model.Template, forbidden: [model.Wording]) {
-  result = check_texts(template.text(), model.forbidden_text(forbidden), model.draft_text(draft))
-
-  expected = model.report(draft, template, forbidden)
-  printed = result.stdout.lines()
-  expect printed.size == expected.size
-  for index, line in expected {
-    match line {
-      :exactly(text) => expect printed[index] == text
-      :cites(citation) => expect_citation(printed[index], "", citation)
-      :mentions(citation) => expect_citation(printed[index], "mentioned on ", citation)
-    }
-  }
-
-  expect result.exit_code == if expected.size == 1 { 0 } else { 1 }
-  expect result.stderr == ""
-}
-
-test "a draft's own … isn't taken for a cut" with scenarios {
-  with_tool(() => {
-    accepted = model.Accepted { wording: :b, is_heading: true }
-    template = model.Template { openers: [], clauses: [(accepted, accepted)] }
-    expect_report([:ellipsis, :b, :ellipsis], template, [:b])
-  })
-}
-
-test "the whole report agrees with the model" (
-  template: model.Template,
-  wordings: List<model.Wording>,
-  parts: List<model.Part>,
-) with scenarios {
-  forbidden = wordings.filter(model.can_be_forbidden)
-  draft = model.spell(parts)
-
-  // Most drafts lack a clause, so this one has them all, and may well pass.
-  opening = model.spell(template.openers.map(opener => model.Part.title(opener)))
-  complete = opening
-    + model.spell(template.clauses.flat_map(((first, _)) => [
-      model.Part.wording(first.wording),
-      :piece(:lf),
-    ]))
-    + draft
-
-  // And most lines are too short to be cut.
-  one_line = (draft + complete).filter(piece => not model.ends_line(piece))
-  with_tool(() => {
-    for variant in [template, template.plain()] {
-      expect_report(draft, variant, forbidden)
-      expect_report(complete, variant, forbidden)
-      expect_report(one_line, variant, forbidden)
-    }
-  })
-}
-
 table Sample | file: Str | exit_code: u8 | heading: Str {
   good       | "good"    | 0             | "good: PASS"
   bad        | "bad"     | 1             | "bad: FAIL, 3 problems"
@@ -174,44 +95,6 @@ test "a draft's report doesn't depend on the others, and the worst sets the exit
   })
 }
 
-const payment = "Payment\n- Fees and Payment\n"
-
-test "a word that's split at a line's end hides no phrase" with scenarios {
-  with_tool(() => {
-    draft = "1. Fees and Pay-\nment\nThe Client accepts unlim-\n  ited liability.\n"
-      + "A non-\ncompete applies.\n"
-    expect check_texts(payment, "- unlimited liability\n- non-compete\n", draft) == failure("""
-      draft: FAIL, 2 problems
-        forbidden: "unlimited liability"
-          line 3: "The Client accepts «unlim- ited liability»."
-        forbidden: "non-compete"
-          line 5: "A «non- compete» applies."
-      """)
-  })
-}
-
-test "Word's optional hyphen, a page break or a soft line break hides no phrase" with scenarios {
-  with_tool(() => {
-    (template, forbidden) = ("Payment\n- The Client shall pay\n", "- unlimited liability\n")
-    optional = "The Client shall pay.\nIt has unlim\u{1f}\nited liability.\n"
-    expect check_texts(template, forbidden, optional) == failure("""
-      draft: FAIL, 1 problem
-        forbidden: "unlimited liability"
-          line 2: "It has «unlim\u{fffd} ited liability»."
-      """)
-
-    broken = "The Client shall pay.\nIt has unlim\u{ad}\u{c}ited liability.\n"
-      + "We have unlim\u{ad}\u{b}ited liability.\n"
-    expect check_texts(template, forbidden, broken) == failure("""
-      draft: FAIL, 2 problems
-        forbidden: "unlimited liability"
-          line 2: "It has «unlim\u{ad} ited liability»."
-        forbidden: "unlimited liability"
-          line 3: "We have «unlim\u{ad} ited liability»."
-      """)
-  })
-}
-
 test "a word that's split in those ways is still one word to a clause" with scenarios {
   with_tool(() => {
     template = "Licence\n- Exclusive licence\n"
@@ -224,23 +107,6 @@ test "a word that's split in those ways is still one word to a clause" with scen
     }
 
     expect check_texts(template, "", "An exclu\u{1f}\nsive licence.\n") == success()
-  })
-}
-
-test "a dash between two letters makes no difference, but isn't a space" with scenarios {
-  with_tool(() => {
-    draft = "Fees and Pay\u{ad}\nment\nNo noncompete.\nNo non – compete.\nNo non-com-\r\npete.\n"
-      + "No third-party rights.\n"
-    expect check_texts(payment, "- non-compete\n- noncompete\n- third party\n", draft)
-      == failure("""
-        draft: FAIL, 3 problems
-          forbidden: "non-compete"
-            line 3: "No «noncompete»."
-          forbidden: "non-compete"
-            line 4: "No «non – compete»."
-          forbidden: "non-compete"
-            line 5: "No «non-com- pete»."
-        """)
   })
 }
 
@@ -339,22 +205,6 @@ test "any other dash or dot ends a word, and a template may have comments" with 
 
       """
     expect check_texts(template, "", draft) == success()
-  })
-}
-
-test "an odd apostrophe hides no phrase" with scenarios {
-  with_tool(() => {
-    draft = "Fees and Payment\nAt the Supplier´s option.\nAt the Supplierʼs option.\n"
-      + "At the Supplier`s option.\n"
-    expect check_texts(payment, "- Supplier's option\n", draft) == failure("""
-      draft: FAIL, 3 problems
-        forbidden: "Supplier's option"
-          line 2: "At the «Supplier´s option»."
-        forbidden: "Supplier's option"
-          line 3: "At the «Supplierʼs option»."
-        forbidden: "Supplier's option"
-          line 4: "At the «Supplier`s option»."
-      """)
   })
 }
 

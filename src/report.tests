@@ -1,4 +1,7 @@
+import server/scenarios
 import ./checker { Checker }
+import ./command { check_texts, with_tool }
+import ./model
 
 fn report_on(draft: Str, name: Str = "draft") -> Text {
   firm = Policy(
@@ -49,4 +52,82 @@ test "a batch's count gives each 0, and has commas in each number over 999" {
   expect batch_count(1, 0) == "1 draft: 1 with problems, 0 ready for a lawyer\n"
   expect batch_count(999, 999) == "999 drafts: 0 with problems, 999 ready for a lawyer\n"
   expect batch_count(2001, 1000) == "2,001 drafts: 1,001 with problems, 1,000 ready for a lawyer\n"
+}
+
+// Each side of the marked words is the rest of their line. Only a long one may be cut, at its far
+// end, and … has to show that. The ^ and $ keep a space at that end, which a cut may leave.
+fn expect_citation(printed: Str, lead: Str, citation: model.Citation) {
+  model.Citation { line, before, words, after } = citation
+  (label, some(quotation)) = printed.cut(':') else panic("this isn't a citation: {printed}")
+  expect label == "    {lead}line {line}"
+
+  marked = model.squeezed("«{words}»")
+  (left, some(right)) = quotation.cut_text(marked) else panic("{marked} isn't in {printed}")
+  if before.size > 40 {
+    expect left.strip_prefix(" \"…") is some(part)
+      and model.squeezed("^{before}«").ends_with("{part}«")
+  } else {
+    expect "{left}«" == " \"{model.squeezed("{before}«")}"
+  }
+
+  if after.size > 40 {
+    expect right.strip_suffix("…\"") is some(part)
+      and model.squeezed("»{after}$").starts_with("»{part}")
+  } else {
+    expect "»{right}" == "{model.squeezed("»{after}")}\""
+  }
+}
+
+fn expect_report(draft: [model.Piece], template: model.Template, forbidden: [model.Wording]) {
+  result = check_texts(template.text(), model.forbidden_text(forbidden), model.draft_text(draft))
+
+  expected = model.report(draft, template, forbidden)
+  printed = result.stdout.lines()
+  expect printed.size == expected.size
+  for index, line in expected {
+    match line {
+      :exactly(text) => expect printed[index] == text
+      :cites(citation) => expect_citation(printed[index], "", citation)
+      :mentions(citation) => expect_citation(printed[index], "mentioned on ", citation)
+    }
+  }
+
+  expect result.exit_code == if expected.size == 1 { 0 } else { 1 }
+  expect result.stderr == ""
+}
+
+test "a draft's own … isn't taken for a cut" with scenarios {
+  with_tool(() => {
+    accepted = model.Accepted { wording: :b, is_heading: true }
+    template = model.Template { openers: [], clauses: [(accepted, accepted)] }
+    expect_report([:ellipsis, :b, :ellipsis], template, [:b])
+  })
+}
+
+test "the whole report agrees with the model" (
+  template: model.Template,
+  wordings: List<model.Wording>,
+  parts: List<model.Part>,
+) with scenarios {
+  forbidden = wordings.filter(model.can_be_forbidden)
+  draft = model.spell(parts)
+
+  // Most drafts lack a clause, so this one has them all, and may well pass.
+  opening = model.spell(template.openers.map(opener => model.Part.title(opener)))
+  complete = opening
+    + model.spell(template.clauses.flat_map(((first, _)) => [
+      model.Part.wording(first.wording),
+      :piece(:lf),
+    ]))
+    + draft
+
+  // And most lines are too short to be cut.
+  one_line = (draft + complete).filter(piece => not model.ends_line(piece))
+  with_tool(() => {
+    for variant in [template, template.plain()] {
+      expect_report(draft, variant, forbidden)
+      expect_report(complete, variant, forbidden)
+      expect_report(one_line, variant, forbidden)
+    }
+  })
 }
