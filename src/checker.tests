@@ -176,17 +176,17 @@ test "an uncommon dash or a control character hides no phrase" {
   expect occurrences(check_draft("A\n- a", "- perpetual\u{1a}", "perpetual")) == [(0, 0)]
 }
 
-table Hyphen   | text: Str {
-  plain        | "-"
-  typeset      | "\u{2010}"
-  non_breaking | "\u{2011}"
-  word         | "\u{1e}"
-  soft         | "\u{ad}"
-  optional     | "\u{1f}"
+pub table Hyphen | text: Str {
+  plain          | "-"
+  typeset        | "\u{2010}"
+  non_breaking   | "\u{2011}"
+  word           | "\u{1e}"
+  soft           | "\u{ad}"
+  optional       | "\u{1f}"
 }
 
 // Each character after which Unicode requires a new line, and some runs of them.
-const line_breaks: List<Text> = ["\n", "\r", "\u{b}", "\u{c}", "\u{85}", "\u{2028}", "\u{2029}"]
+pub const line_breaks: List<Text> = ["\n", "\r", "\u{b}", "\u{c}", "\u{85}", "\u{2028}", "\u{2029}"]
   + [" \r\n    ", "\n\n\u{c}", "\u{200b}\n", " \u{c}\t"]
 
 // Returns what's wrong with a draft, without where it is.
@@ -237,61 +237,6 @@ test "a word may be hyphenated in any script, and after an accent or a vowel sig
       }
     }
   }
-}
-
-fn is_placed(phrase: Str, draft: Str) -> Bool {
-  check_draft("A\n- {phrase}", "", draft).missing.is_empty()
-}
-
-// Both parts of "{left}{between}{right}" are found by themselves, or neither is.
-fn expect_parts(left: Str, between: Str, right: Str, are_found: Bool) {
-  draft = "{left}{between}{right}"
-  expect is_placed(left, draft) == are_found and is_placed(right, draft) == are_found
-}
-
-test "only a hyphen that touches a letter on each side, or ends a line, makes one word of two" {
-  for (left, right) in [("non", "exclusive"), ("É", "ß"), ("कि", "ताब")] {
-    for hyphen in Hyphen.all {
-      for after in ["", "\u{200b}"] + line_breaks {
-        expect_parts(left, "{hyphen.text}{after}", right, false)
-        expect_parts(left, "\u{200b}{hyphen.text}{after}", right, false)
-        expect_parts(left, " {hyphen.text}{after}", right, true)
-      }
-
-      for space in [" ", "\u{a0}", "\t"] { expect_parts(left, "{hyphen.text}{space}", right, true) }
-    }
-
-    for dashes in ["–", "—", "\u{2212}", "\u{ff0d}", "--", "-—"] {
-      for after in ["", " ", "\n"] { expect_parts(left, "{dashes}{after}", right, true) }
-    }
-  }
-
-  expect_parts("5", "-", "Term", true)
-  expect_parts("Term", "-\n", "5", true)
-  expect_parts("非", "-", "独占", false)
-}
-
-test "only a dot that touches a digit on each side makes one number of two" {
-  for (left, right) in [("Section 1", "2"), ("4", "3. Term"), ("٤", "٣")] {
-    for (before, after, are_found) in [
-      ("", "", false),
-      ("\u{200b}", "\u{ad}", false),
-      ("", " ", true),
-      ("", "\n", true),
-      (" ", "", true),
-      (".", "", true),
-    ] {
-      draft = "{left}{before}.{after}{right}"
-      for phrase in ["{left}", "{left}.", ".{right}", "{right}"] {
-        expect is_placed(phrase, draft) == are_found
-      }
-
-      expect is_placed(draft.replace("\n", " "), draft)
-    }
-  }
-
-  expect_parts("2", ".", "Term", true)
-  expect_parts("Term", ".", "2", true)
 }
 
 test "the body begins where the earliest opener ends, or the shorter of two that start together" {

@@ -144,7 +144,7 @@ fn dash_between(source: Str, left: Size, at: Size) -> Dash? {
 fn is_letter(c: Char) -> Bool { unicode.is_letter(c) and c != '\u{2bc}' }
 
 // False of a digit or a sign, and of what's only the later part of a letter.
-fn begins_letter(c: Char) -> Bool { is_letter(c) and not can_attach(c) }
+pub fn begins_letter(c: Char) -> Bool { is_letter(c) and not can_attach(c) }
 
 // Returns a letter's first character, and where the letter ends. Here a letter is any character,
 // together with its accents and anything invisible that comes before one of them.

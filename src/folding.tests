@@ -108,31 +108,6 @@ test "any span of any text leads back to text that holds it" (original: Text) {
   }
 }
 
-fn has_whole(text: Str, phrase: Str) -> Bool {
-  folded = fold(text)
-  key = key_of(phrase)
-  start = folded.text.find_bytes(key) else panic("the key is in the text")
-  folded.is_whole_words(Span { start, end: start + key.size })
-}
-
-test "whole words" {
-  expect has_whole("Term", "term")
-  expect has_whole("2.Term:", "term")
-  expect has_whole("a(b)c", "(b)")
-  expect has_whole("第五条保密义务", "保密")
-  expect not has_whole("determine", "term")
-  expect not has_whole("Terms", "term")
-  expect not has_whole("éterm", "term")
-  expect not has_whole("11. Term", "1. term")
-  expect not fold("条").is_whole_words(Span { start: 0, end: 1 })
-}
-
-test "a vowel sign is part of its word, and some scripts have no spaces between words" {
-  expect not has_whole("काम", "क")
-  expect not has_whole("काम", "म")
-  for letter in ["条", "あ", "ア", "ก", "ກ", "ក", "က"] { expect has_whole("a{letter}a", letter) }
-}
-
 // Letters that join, split or change under folding, and what may come between them.
 const awkward = "aEjJßẞΙΐᾳİﬁ=\u{301}\u{308}\u{30c}\u{323}\u{338}\u{345}\u{ad}\u{34f}\u{1100}\u{1161}\u{11a8}\u{9c7}\u{9be} \r\n"
 
@@ -176,7 +151,7 @@ test "folding by letters is the same as folding the whole text, and keeps its li
   expect line_endings(fold(original).source) == line_endings(original)
 }
 
-fn chars_with(property: Str) -> List<Char> {
+pub fn chars_with(property: Str) -> List<Char> {
   ranges = unicode.property_ranges(property) else panic("Unicode has this property")
   var chars = List<Char>()
   for range in ranges.chunks(2) {
@@ -194,77 +169,6 @@ test "all that Unicode calls a dash matches a hyphen" {
   for dash in chars_with("Dash") + [record_separator] {
     expect key_of("1{dash}b") == "1-b"
     expect key_of("a{dash}b") == "ab"
-  }
-}
-
-// Returns how many places inside a text a clause's phrase could start or end at.
-fn word_breaks(text: Str) -> Int {
-  folded = fold(text)
-  var breaks = 0
-  for end in 1..folded.text.size {
-    if folded.is_whole_words(Span { start: 0, end }) { breaks += 1 }
-  }
-
-  breaks
-}
-
-test "a number in any script's digits is never split, but whitespace ends it" {
-  for digit in chars_with("Nd") {
-    for (left, right) in [(digit, digit), (digit, '1'), ('1', digit)] {
-      for between in ["", "\u{200b}", ".", ",", "\u{ad},\u{200b}", "\u{66b}", "\u{66c}"] {
-        expect word_breaks("{left}{left}{between}{right}{between}{right}") == 0
-      }
-
-      for between in [" ", "\n", "\u{200b}\u{a0}", ", ", " ,", ",\n", ". ", ",,", ";"] {
-        expect word_breaks("{left}{between}{right}") > 0
-      }
-    }
-
-    expect word_breaks("{digit},a") == 2 and word_breaks("a,{digit}") == 2
-    expect word_breaks("ก{digit}ก") == 2
-  }
-}
-
-test "a full-width comma or dot is only part of a number that's in full-width digits" {
-  expect word_breaks("１，５００．５") == 0
-  expect word_breaks("100，30") == 2
-}
-
-test "any apostrophe makes one word of two, but only directly between two letters" {
-  for mark in "'‘’‚‛´\u{2bc}`′＇\u{55a}".chars {
-    for (left, right) in [
-      ("can", "t"),
-      ("L", "É"),
-      ("п", "ять"),
-      ("कि", "ताब"),
-      ("J\u{30c}", "ß"),
-    ] {
-      expect word_breaks("{left}{mark}{right}") == 0
-      expect word_breaks("{left}\u{200b}{mark}\u{ad}{right}") == 0
-      for between in ["{mark} ", " {mark}", "{mark}\n", "\n{mark}"] {
-        expect word_breaks("{left}{between}{right}") == 2
-      }
-
-      expect word_breaks("{left}{mark}{mark}{right}") == 3
-      expect word_breaks("{left}{mark}1") == 2 and word_breaks("1{mark}{right}") == 2
-    }
-  }
-}
-
-test "an apostrophe joins every letter, except in a script without spaces" {
-  set_time_limit(120s)
-
-  var unspaced = Set<Char>()
-  for script in ["Han", "Hiragana", "Katakana", "Thai", "Lao", "Khmer", "Myanmar"] {
-    unspaced.extend(chars_with("scx={script}"))
-  }
-
-  for letter in chars_with("L") {
-    // The planes above have only ideographs.
-    if Int(letter) >= 0x20000 or not begins_letter(letter) or is_invisible(letter) { continue }
-    is_found = unspaced.has(letter)
-    expect has_whole("qq'{letter}", "qq") == is_found
-    expect has_whole("{letter}'qq", "qq") == is_found
   }
 }
 

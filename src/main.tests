@@ -95,119 +95,6 @@ test "a draft's report doesn't depend on the others, and the worst sets the exit
   })
 }
 
-test "a word that's split in those ways is still one word to a clause" with scenarios {
-  with_tool(() => {
-    template = "Licence\n- Exclusive licence\n"
-    for draft in ["A non-\u{c}exclusive licence.\n", "A non\u{1f}\nexclusive licence.\n"] {
-      expect check_texts(template, "", draft) == failure("""
-        draft: FAIL, 1 problem
-          missing: "Licence"
-            looked for "Exclusive licence"
-        """)
-    }
-
-    expect check_texts(template, "", "An exclu\u{1f}\nsive licence.\n") == success()
-  })
-}
-
-test "a clause isn't found inside a longer word or number" with scenarios {
-  with_tool(() => {
-    template = "Licence\n- Exclusive licence\nScope\n- Section 1\nTerm\n- 3. Term\n"
-      + "Liability\n- Limited liability\n"
-    draft =
-      "2. Non-exclusive licence\nSee Section 1.2 below.\n4.3. Term\n5. Un-\nlimited liability\n"
-    expect check_texts(template, "", draft) == failure("""
-      draft: FAIL, 4 problems
-        missing: "Licence"
-          looked for "Exclusive licence"
-        missing: "Scope"
-          looked for "Section 1"
-        missing: "Term"
-          looked for "3. Term"
-        missing: "Liability"
-          looked for "Limited liability"
-      """)
-  })
-}
-
-test "a clause isn't placed on part of a number that has commas, or Thai digits" with scenarios {
-  with_tool(() => {
-    template = "Cap\n- capped at £1,000\nVolume\n- 500 units\nScope\n- ข้อ ๑\nNotice\n- ๕ วัน\n"
-    larger = "Loss is capped at £1,000,000.\nBuy 1,500 units.\nข้อ ๑๒\n๑๕ วัน\n"
-    expect check_texts(template, "", larger) == failure("""
-      draft: FAIL, 4 problems
-        missing: "Cap"
-          looked for "capped at £1,000"
-        missing: "Volume"
-          looked for "500 units"
-        missing: "Scope"
-          looked for "ข้อ ๑"
-        missing: "Notice"
-          looked for "๕ วัน"
-      """)
-
-    sound = "Loss is capped at £1,000, in all.\nIn year 1, 500 units.\nข้อ ๑\nภายใน๕ วันทำการ\n"
-    expect check_texts(template, "", sound) == success()
-  })
-}
-
-test "a clause isn't placed on part of a word that has an apostrophe" with scenarios {
-  with_tool(() => {
-    template = "Term\n- Term\nExit\n- The Client can\nSole rights\n- exclusivité\n"
-    opposite = "The 'Term' is a year.\nThe Client can’t terminate.\nIl a l'exclusivité.\n"
-    expect check_texts(template, "", opposite) == failure("""
-      draft: FAIL, 2 problems
-        missing: "Exit"
-          looked for "The Client can"
-        missing: "Sole rights"
-          looked for "exclusivité"
-      """)
-
-    sound = "The Client can't assign.\nThe 'Term' is a year.\nThe Client can terminate.\n"
-      + "Sans exclusivité.\n"
-    expect check_texts(template, "", sound) == success()
-  })
-}
-
-test "any other dash or dot ends a word, and a template may have comments" with scenarios {
-  with_tool(() => {
-    template = """
-      # The firm's clauses
-      Scope
-      # agreed in May
-      - Section 1
-      # - Part 1
-      - Article 1
-
-      # Money
-      Fees
-      - "Fees" means
-      Order
-      - Order#1
-      Licence
-      - Exclusive licence
-      Term
-      - Term
-      Notices
-      - Notices
-      Law
-      - Governing Law
-
-      """
-    draft = """
-      This long-term deal replaces the non-exclusive licence.
-      Section 1. 2 copies are signed.
-      “Fees” means the sums in Order #1.
-      PART B—Exclusive licence—The Client alone may use it.
-      5-Term
-      Part C - Notices - These are in writing.
-      Governing Law- English law applies.
-
-      """
-    expect check_texts(template, "", draft) == success()
-  })
-}
-
 test "--problems-only leaves out the passes, and counts the batch" with scenarios {
   with_tool(() => {
     drafts = "good bad unnumbered swapped twin"
