@@ -4,11 +4,11 @@ import ./command { check_texts, failure, success, with_tool }
 import ./folding { begins_letter, chars_with, fold, is_invisible, key_of }
 import ./rules { Span }
 
-fn has_whole(text: Str, phrase: Str) -> Bool {
-  folded = fold(text)
-  key = key_of(phrase)
-  start = folded.text.find_bytes(key) else panic("the key is in the text")
-  folded.is_whole_words(Span { start, end: start + key.size })
+// Whether the checker places a clause on this phrase. The draft has to hold the phrase, so that
+// only the rule for whole words can say no.
+fn is_placed(phrase: Str, draft: Str) -> Bool {
+  expect fold(draft).text.contains(key_of(phrase))
+  check_draft("A\n- {phrase}", "", draft).missing.is_empty()
 }
 
 // Returns how many places inside a text a clause's phrase could start or end at.
@@ -22,54 +22,63 @@ fn word_breaks(text: Str) -> Int {
   breaks
 }
 
-fn is_placed(phrase: Str, draft: Str) -> Bool {
-  check_draft("A\n- {phrase}", "", draft).missing.is_empty()
-}
-
-// Both parts of "{left}{between}{right}" are found by themselves, or neither is.
-fn expect_parts(left: Str, between: Str, right: Str, are_found: Bool) {
-  draft = "{left}{between}{right}"
-  expect is_placed(left, draft) == are_found and is_placed(right, draft) == are_found
-}
-
-test "whole words" {
-  expect has_whole("Term", "term")
-  expect has_whole("2.Term:", "term")
-  expect has_whole("a(b)c", "(b)")
-  expect has_whole("第五条保密义务", "保密")
-  expect not has_whole("determine", "term")
-  expect not has_whole("Terms", "term")
-  expect not has_whole("éterm", "term")
-  expect not has_whole("11. Term", "1. term")
-  expect not fold("条").is_whole_words(Span { start: 0, end: 1 })
+test "a phrase may start or end beside punctuation or in Chinese, but not inside a word" {
+  expect is_placed("term", "Term")
+  expect is_placed("term", "2.Term:")
+  expect is_placed("(b)", "a(b)c")
+  expect is_placed("保密", "第五条保密义务")
+  expect not is_placed("term", "determine")
+  expect not is_placed("term", "Terms")
+  expect not is_placed("term", "éterm")
+  expect not is_placed("1. term", "11. Term")
+  expect word_breaks("条") == 0
 }
 
 test "a vowel sign is part of its word, and some scripts have no spaces between words" {
-  expect not has_whole("काम", "क")
-  expect not has_whole("काम", "म")
-  for letter in ["条", "あ", "ア", "ก", "ກ", "ក", "က"] { expect has_whole("a{letter}a", letter) }
+  expect not is_placed("क", "काम")
+  expect not is_placed("म", "काम")
+  for letter in ["条", "あ", "ア", "ก", "ກ", "ក", "က"] { expect is_placed(letter, "a{letter}a") }
 }
 
-test "only a hyphen that touches a letter on each side, or ends a line, makes one word of two" {
-  for (left, right) in [("non", "exclusive"), ("É", "ß"), ("कि", "ताब")] {
-    for hyphen in Hyphen.all {
-      for after in ["", "\u{200b}"] + line_breaks {
-        expect_parts(left, "{hyphen.text}{after}", right, false)
-        expect_parts(left, "\u{200b}{hyphen.text}{after}", right, false)
-        expect_parts(left, " {hyphen.text}{after}", right, true)
-      }
+const word_pairs: List<(Text, Text)> = [("non", "exclusive"), ("É", "ß"), ("कि", "ताब")]
 
-      for space in [" ", "\u{a0}", "\t"] { expect_parts(left, "{hyphen.text}{space}", right, true) }
-    }
-
-    for dashes in ["–", "—", "\u{2212}", "\u{ff0d}", "--", "-—"] {
-      for after in ["", " ", "\n"] { expect_parts(left, "{dashes}{after}", right, true) }
+test "a hyphen after a letter makes one word of two, if a letter or a break comes next" {
+  var joining = List<Text>()
+  for hyphen in Hyphen.all {
+    for after in ["", "\u{200b}"] + line_breaks {
+      joining.append(["{hyphen.text}{after}", "\u{200b}{hyphen.text}{after}"])
     }
   }
 
-  expect_parts("5", "-", "Term", true)
-  expect_parts("Term", "-\n", "5", true)
-  expect_parts("非", "-", "独占", false)
+  for (left, right) in word_pairs {
+    for between in joining {
+      for part in [left, right] { expect not is_placed(part, "{left}{between}{right}") }
+    }
+  }
+
+  for part in ["非", "独占"] { expect not is_placed(part, "非-独占") }
+}
+
+test "a dash ends a word if it's not a hyphen, or has a space or a digit beside it" {
+  var separating = List<Text>()
+  for hyphen in Hyphen.all {
+    for after in ["", "\u{200b}"] + line_breaks { separating.push(" {hyphen.text}{after}") }
+    for space in [" ", "\u{a0}", "\t"] { separating.push("{hyphen.text}{space}") }
+  }
+
+  for dashes in ["–", "—", "\u{2212}", "\u{ff0d}", "--", "-—"] {
+    for after in ["", " ", "\n"] { separating.push("{dashes}{after}") }
+  }
+
+  for (left, right) in word_pairs {
+    for between in separating {
+      for part in [left, right] { expect is_placed(part, "{left}{between}{right}") }
+    }
+  }
+
+  for part in ["5", "Term"] {
+    expect is_placed(part, "5-Term") and is_placed(part, "Term-\n5")
+  }
 }
 
 test "any apostrophe makes one word of two, but only directly between two letters" {
@@ -105,12 +114,12 @@ test "an apostrophe joins every letter, except in a script without spaces" {
     // The planes above have only ideographs.
     if Int(letter) >= 0x20000 or not begins_letter(letter) or is_invisible(letter) { continue }
     is_found = unspaced.has(letter)
-    expect has_whole("qq'{letter}", "qq") == is_found
-    expect has_whole("{letter}'qq", "qq") == is_found
+    expect is_placed("qq", "qq'{letter}") == is_found
+    expect is_placed("qq", "{letter}'qq") == is_found
   }
 }
 
-test "only a dot that touches a digit on each side makes one number of two" {
+test "a dot makes one number of two, but only directly between two digits" {
   for (left, right) in [("Section 1", "2"), ("4", "3. Term"), ("٤", "٣")] {
     for (before, after, are_found) in [
       ("", "", false),
@@ -129,8 +138,9 @@ test "only a dot that touches a digit on each side makes one number of two" {
     }
   }
 
-  expect_parts("2", ".", "Term", true)
-  expect_parts("Term", ".", "2", true)
+  for part in ["2", "Term"] {
+    expect is_placed(part, "2.Term") and is_placed(part, "Term.2")
+  }
 }
 
 test "a number in any script's digits is never split, but whitespace ends it" {
@@ -177,7 +187,8 @@ test "a clause isn't found inside a longer word or number" with scenarios {
   })
 }
 
-test "a word that's split in those ways is still one word to a clause" with scenarios {
+test "a word that's split by an optional hyphen or at a page break is still one word"
+    with scenarios {
   with_tool(() => {
     template = "Licence\n- Exclusive licence\n"
     for draft in ["A non-\u{c}exclusive licence.\n", "A non\u{1f}\nexclusive licence.\n"] {
@@ -231,7 +242,8 @@ test "a clause isn't placed on part of a number that has commas, or Thai digits"
   })
 }
 
-test "any other dash or dot ends a word, and a template may have comments" with scenarios {
+test "a clause is found beside a dash or a dot that joins nothing, and among comments"
+    with scenarios {
   with_tool(() => {
     template = """
       # The firm's clauses
