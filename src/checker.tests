@@ -141,25 +141,41 @@ fn spaced_at_random(units: [Unit], gaps: [Str]) -> Text {
   text
 }
 
-test "a phrase is found however it's wrapped or spaced" (first: Unit, rest: List<Unit>) {
-  units: List<Unit> = [Unit.word, first] + rest
-  phrase = spaced_at_random(units, [" "])
-  draft = spaced_at_random(units, [" ", "\n", "\r\n    ", "\u{a0}", "\n\u{c}", " \u{200b}\n"])
-  if units.last() is some(:hyphen | :dash) {
-    expect policy.parse_forbidden("- {phrase}") fails policy.Invalid { mistake: :last_dash, .. }
-    return
-  }
+// No phrase may end with a dash, and no forbidden phrase with a closing mark.
+type Dash = Unit where it is :hyphen | :dash
+type ClosingMark = Unit where it is :colon | :wide_comma
+type LastUnit = Unit where it is not :hyphen | :dash | :colon | :wide_comma
 
+// Returns a phrase that begins with a word, and a draft that's the same but for its whitespace.
+fn phrase_and_draft(middle: List<Unit>, last: Unit) -> (Text, Text) {
+  units: List<Unit> = [Unit.word] + middle + [last]
+  gaps: [Str] = [" ", "\n", "\r\n    ", "\u{a0}", "\n\u{c}", " \u{200b}\n"]
+  (spaced_at_random(units, [" "]), spaced_at_random(units, gaps))
+}
+
+test "a phrase is found however it's wrapped or spaced" (middle: List<Unit>, last: LastUnit) {
+  (phrase, draft) = phrase_and_draft(middle, last)
   whole = Span { start: 0, end: draft.size }
-  if units.last() is some(:colon | :wide_comma) {
-    expect policy.parse_forbidden("- {phrase}") fails policy.Invalid { mistake: :copied_ending, .. }
-    expect check_draft("A\n- {phrase}", "", draft).placements == [whole]
-    return
-  }
-
   findings = check_draft("A\n- {phrase}", "- {phrase}", draft)
   expect findings.placements == [whole]
   expect findings.forbidden == [Forbidden { phrase: 0, span: whole }]
+}
+
+test "however it's spaced, a phrase with a closing mark places a clause, but can't be forbidden" (
+  middle: List<Unit>,
+  last: ClosingMark,
+) {
+  (phrase, draft) = phrase_and_draft(middle, last)
+  expect check_draft("A\n- {phrase}", "", draft).placements == [Span { start: 0, end: draft.size }]
+  expect policy.parse_forbidden("- {phrase}") fails policy.Invalid { mistake: :copied_ending, .. }
+}
+
+test "however it's spaced, a phrase that ends with a dash is refused" (
+  middle: List<Unit>,
+  last: Dash,
+) {
+  (phrase, _) = phrase_and_draft(middle, last)
+  expect policy.parse_forbidden("- {phrase}") fails policy.Invalid { mistake: :last_dash, .. }
 }
 
 test "an uncommon dash or a control character hides no phrase" {

@@ -177,7 +177,7 @@ test "only a single dash between two letters is left out" {
   expect key_of("-a--b - - c-1-d.-e-") == "-a--b--c-1-d.-e-"
 }
 
-test "a soft hyphen only joins two letters where it ends a line" {
+test "a soft hyphen joins across whitespace only if it touches a letter and a break follows" {
   expect key_of("a\u{ad}\nb\u{ad} \r\n c") == "abc"
   expect key_of("a\u{ad} b\n\u{ad}c \u{ad}\nd\u{ad}\n1\u{ad}\ne") == "a b c d 1 e"
 
@@ -185,7 +185,7 @@ test "a soft hyphen only joins two letters where it ends a line" {
   expect key_of("=\u{1161}\u{ad}\na\u{ad}\n\u{1161}") == "=\u{1161} a \u{1161}"
 }
 
-test "all that Unicode calls ignorable or a control is ignored, unless it's whitespace" {
+test "all that Unicode calls ignorable or a control is ignored, but for whitespace and U+001E" {
   for c in chars_with("Default_Ignorable_Code_Point") + chars_with("Cc") {
     if c.is_space() or c == record_separator { continue }
     expect key_of("{c}a{c}b {c} e{c}\u{301}{c}") == "ab é"

@@ -59,7 +59,7 @@ test "a hyphen after a letter makes one word of two, if a letter or a break come
   for part in ["非", "独占"] { expect not is_placed(part, "非-独占") }
 }
 
-test "a dash ends a word if it's not a hyphen, or has a space or a digit beside it" {
+test "any other dash between two letters ends a word, and so does one beside a digit" {
   var separating = List<Text>()
   for hyphen in Hyphen.all {
     for after in ["", "\u{200b}"] + line_breaks { separating.push(" {hyphen.text}{after}") }
