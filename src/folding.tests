@@ -311,3 +311,25 @@ test "an odd apostrophe hides no phrase" with scenarios {
       """)
   })
 }
+
+test "a forbidden phrase is found in any case or overlap, but not without its accents"
+    with scenarios {
+  with_tool(() => {
+    forbidden = "- liability cap\n- no liability\n- perpetual\n- Ausschluß\n- illimitée\n"
+    draft = "There is no liability cap.\nIt runs perpetually.\nAUSSCHLUSS der Haftung.\n"
+      + "ILLIMITÉE\nILLIMITEE\n"
+    expect check_texts("Liability\n- Liability cap\n", forbidden, draft) == failure("""
+      draft: FAIL, 5 problems
+        forbidden: "no liability"
+          line 1: "There is «no liability» cap."
+        forbidden: "liability cap"
+          line 1: "There is no «liability cap»."
+        forbidden: "perpetual"
+          line 2: "It runs «perpetual»ly."
+        forbidden: "Ausschluß"
+          line 3: "«AUSSCHLUSS» der Haftung."
+        forbidden: "illimitée"
+          line 4: "«ILLIMITÉE»"
+      """)
+  })
+}

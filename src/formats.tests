@@ -52,6 +52,15 @@ test "a draft in another format isn't checked, but one that only resembles it is
   })
 }
 
+test "only ASCII whitespace may come before a format's opening" with scenarios {
+  with_tool(() => {
+    for margin in ["\u{a0}", "\u{2028}", " \u{feff}"] {
+      write_file("draft", "{margin}<html>\n{sound_draft}")
+      expect check_files("draft") == success()
+    }
+  })
+}
+
 test "a saved web page or email isn't checked, but a memo is" with scenarios {
   with_tool(() => {
     page = "<html><body><p>The Client shall pay. It accepts unlimited&nbsp;liability.</p></body></html>\n"

@@ -1,4 +1,5 @@
-// These tests run the real main on a simulated machine.
+// What the command does with a batch of drafts, and with its options. Its tests on other subjects
+// are beside the modules that they are about.
 import server/scenarios { CommandResult, run_command, write_file }
 import ./command {
   check_files, check_texts, failure, not_plain_text, refusal, sound_draft, success, three_clauses,
@@ -48,6 +49,48 @@ test "a draft that can't be read doesn't pass, or stop the others" with scenario
   })
 }
 
+test "an empty draft is checked, unlike one that's missing or isn't plain text" with scenarios {
+  with_tool(() => {
+    write_file("template", "Term\n- Term\n")
+    write_file("rich", "\{\\rtf1\\ansi Term\\par}\n")
+    write_file("empty", "")
+    expect check_files("none rich empty good") == unchecked(
+      "2 of 4",
+      """
+        none: NOT CHECKED, no such file or folder
+        rich: {not_plain_text}
+        empty: FAIL, 1 problem
+          missing: "Term"
+            looked for "Term"
+        good: PASS
+        """,
+    )
+  })
+}
+
+table Sample | file: Str | exit_code: u8 | heading: Str {
+  good       | "good"    | 0             | "good: PASS"
+  bad        | "bad"     | 1             | "bad: FAIL, 3 problems"
+  absent     | "none"    | 2             | "none: NOT CHECKED, no such file or folder"
+  binary     | "binary"  | 2             | "binary: {not_plain_text}"
+}
+
+type Batch = List<Sample> where 1 <= it.size <= 8
+
+test "a draft's report doesn't depend on the others, and the worst sets the exit code" (
+  batch: Batch,
+) with scenarios {
+  with_tool(() => {
+    result = check_files(batch.map(sample => sample.file).join(" "))
+    expect result.stdout == batch.map(sample => check_files(sample.file).stdout).join("")
+    expect result.stdout.lines().filter(line => not line.starts_with(" "))
+      == batch.map(sample => sample.heading)
+    expect result.exit_code == batch.map(sample => sample.exit_code).max()
+  })
+}
+
+// The options.
+
 test "both lists and a draft are required" with scenarios {
   with_tool(() => {
     for arguments in ["-t template good", "-f forbidden good", "-t template -f forbidden"] {
@@ -71,27 +114,6 @@ test "a second list is refused, and doesn't replace the first" with scenarios {
       expect check_files("{again} draft") == expected
       expect check_files("draft {again}") == expected
     }
-  })
-}
-
-table Sample | file: Str | exit_code: u8 | heading: Str {
-  good       | "good"    | 0             | "good: PASS"
-  bad        | "bad"     | 1             | "bad: FAIL, 3 problems"
-  absent     | "none"    | 2             | "none: NOT CHECKED, no such file or folder"
-  binary     | "binary"  | 2             | "binary: {not_plain_text}"
-}
-
-type Batch = List<Sample> where 1 <= it.size <= 8
-
-test "a draft's report doesn't depend on the others, and the worst sets the exit code" (
-  batch: Batch,
-) with scenarios {
-  with_tool(() => {
-    result = check_files(batch.map(sample => sample.file).join(" "))
-    expect result.stdout == batch.map(sample => check_files(sample.file).stdout).join("")
-    expect result.stdout.lines().filter(line => not line.starts_with(" "))
-      == batch.map(sample => sample.heading)
-    expect result.exit_code == batch.map(sample => sample.exit_code).max()
   })
 }
 

@@ -1,6 +1,6 @@
 import server/scenarios
 import ./checker { Checker }
-import ./command { check_texts, with_tool }
+import ./command { check_texts, failure, with_tool }
 import ./model
 
 fn report_on(draft: Str, name: Str = "draft") -> Text {
@@ -52,6 +52,48 @@ test "a batch's count gives each 0, and has commas in each number over 999" {
   expect batch_count(1, 0) == "1 draft: 1 with problems, 0 ready for a lawyer\n"
   expect batch_count(999, 999) == "999 drafts: 0 with problems, 999 ready for a lawyer\n"
   expect batch_count(2001, 1000) == "2,001 drafts: 1,001 with problems, 1,000 ready for a lawyer\n"
+}
+
+test "of two clauses that start together, each is quoted by its own phrase" with scenarios {
+  with_tool(() => {
+    template = "Term\n- Term\nRenewal\n- Term and Renewal\nFees\n- Fees\n"
+    expect check_texts(template, "", "1. Term and Renewal\n2. Fees\n") == failure("""
+      draft: FAIL, 1 problem
+        out of order: "Renewal" should follow "Term", but both start at the same words
+          line 1: "1. «Term and Renewal»"
+          line 1: "1. «Term» and Renewal"
+      """)
+  })
+}
+
+test "each clause that comes too early is listed, after those that are missing" with scenarios {
+  with_tool(() => {
+    template = "Scope\n= Scope\nTerm\n= Term\nFees\n= Fees\nLaw\n= Governing Law\n"
+    expect check_texts(template, "", "1. Term\n2. Governing Law\n3. Scope\n4. Term\n")
+      == failure("""
+        draft: FAIL, 3 problems
+          missing: "Fees"
+            looked for heading "Fees"
+          out of order: "Term" should follow "Scope"
+            line 1: "1. «Term»"
+            line 3: "3. «Scope»"
+          out of order: "Law" should follow "Scope"
+            line 2: "2. «Governing Law»"
+            line 3: "3. «Scope»"
+        """)
+  })
+}
+
+test "a page break isn't counted as a line, and a long line is cut at both ends" with scenarios {
+  with_tool(() => {
+    draft = "Term\r\nOne\rTwo\u{c}Three\nThe Client agrees that for the whole of the period it "
+      + "accepts unlimited liability for any loss or damage that the Supplier may suffer from it.\n"
+    expect check_texts("Term\r= Term\r", "- unlimited liability\r\n", draft) == failure("""
+      draft: FAIL, 1 problem
+        forbidden: "unlimited liability"
+          line 4: "…for the whole of the period it accepts «unlimited liability» for any loss or damage that the…"
+      """)
+  })
 }
 
 // Each side of the marked words is the rest of their line. Only a long one may be cut, at its far

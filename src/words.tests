@@ -281,3 +281,33 @@ test "a clause is found beside a dash or a dot that joins nothing, and among com
     expect check_texts(template, "", draft) == success()
   })
 }
+
+test "a space or an apostrophe doesn't join two digits, as a dot does" with scenarios {
+  with_tool(() => {
+    template = "Volume\n- 500 units\n"
+    for number in ["1 500", "1'500"] {
+      expect check_texts(template, "", "Buy {number} units.\n") == success()
+    }
+
+    for number in ["1.500", "1\u{66c}500"] {
+      expect check_texts(template, "", "Buy {number} units.\n") == failure("""
+        draft: FAIL, 1 problem
+          missing: "Volume"
+            looked for "500 units"
+        """)
+    }
+  })
+}
+
+test "ー joins a Latin letter that touches it, but not one after an apostrophe" with scenarios {
+  with_tool(() => {
+    template = "Account\n- ユーザー\n"
+    expect check_texts(template, "", "ユーザーの義務\n") == success()
+    expect check_texts(template, "", "ユーザー's duty\n") == success()
+    expect check_texts(template, "", "ユーザーID\n") == failure("""
+      draft: FAIL, 1 problem
+        missing: "Account"
+          looked for "ユーザー"
+      """)
+  })
+}
