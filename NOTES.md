@@ -14,7 +14,7 @@
 ## Other rules
 
 ### Files and lines
-- A draft or a list isn't plain text if it has a NUL, or if it begins with `<!--` or as RTF, PDF, PostScript, XML or HTML does, whatever its name. A byte order mark and ASCII whitespace may come before that beginning.
+- A draft or a list isn't plain text if it has a NUL, or if it begins with `<!--` or as RTF, PDF, PostScript, XML or HTML does, whatever its name. Only a byte order mark and then spaces, tabs, line ends or page breaks may come before that beginning.
 - The `MIME-Version:` of an email has to begin its line, and may be in any case. The first paragraph starts after any whitespace, and ends at a line that has only whitespace.
 - A soft line break or a page break (U+000B, U+000C, U+0085, U+2028 or U+2029) doesn't end a line. In a draft it's whitespace, unless it splits a word after a hyphen. A list with one in the middle of a line is refused.
 

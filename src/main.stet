@@ -4,10 +4,9 @@
 import cli
 import io
 import system
-import unicode
 import ./checker { Checker }
 import ./folding
-import ./lines
+import ./formats
 import ./policy { Policy }
 import ./report
 
@@ -32,47 +31,10 @@ type Unreadable { reason: Text }
 type BadPolicy { message: LogLine }
 type Outcome = passed | failed | not_checked
 
-// How RTF, PDF, PostScript, XML and HTML begin, in lower case.
-const markup_openings: List<Text> = [
-  "\{\\rtf",
-  "%pdf-",
-  "%!ps",
-  "<?xml",
-  "<!doctype",
-  "<html",
-  "<!--",
-]
-
-fn begins_in_any_case(text: Str, opening: Str) -> Bool {
-  text.first_bytes(opening.size).equals_no_case_ascii(opening)
-}
-
-// Whether the first paragraph is the header of an email or a web archive. Its lines may come in any
-// order.
-fn has_mime_header(text: Str) -> Bool {
-  var rest = unicode.trim(text)
-  loop {
-    (line, below) = lines.cut_first(rest)
-    if unicode.trim(line).is_empty() { return false }
-    if begins_in_any_case(line, "mime-version:") { return true }
-    rest = below
-  }
-}
-
-fn is_markup(text: Str) -> Bool {
-  opening = text.trim_prefix("\u{feff}").trim_start()
-  markup_openings.any(known => begins_in_any_case(opening, known)) or has_mime_header(opening)
-}
-
-// Another encoding or format is refused, since a phrase that's misread would be missed silently.
-// UTF-16 can pass for UTF-8, but then it has NULs.
 fn read_plain_text(file: cli.File) -> Text {
   bytes = io.read(file.path()) catch e { fail Unreadable { reason: "{e.reason}" } }
-  if not bytes.has(0) and (take bytes).into_text() is some(text) and not is_markup(text) {
-    return text
-  }
-
-  fail Unreadable { reason: "it isn't plain text in UTF-8, so save it as that" }
+  formats.plain_text(bytes)
+    else fail Unreadable { reason: "it isn't plain text in UTF-8, so save it as that" }
 }
 
 fn read_list<T: Owned>(file: cli.File, parse: fn(Str) -> T fails policy.Invalid) -> T {
