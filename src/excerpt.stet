@@ -2,10 +2,10 @@
 
 import printf
 import unicode
+import ./lines
 import ./rules { Span }
 
 const context_bytes = 40  // on each side
-const line_ends = ascii_set("\r\n")
 
 // Returns one line that's safe to print, with the span between « and ». The context stops at the
 // ends of the span's lines, or else at a word, which … shows.
@@ -21,8 +21,8 @@ pub fn on_one_line(text: Str) -> Text {
 
 fn context_before(text: Str) -> Text {
   near = text.last_bytes(context_bytes)
-  line = near.split_in(line_ends).last() else panic("a split has at least one part")
-  if line.size == text.size or line_ends.has(text[text.size - line.size - 1]) { return line }
+  line = near.split_in(lines.endings).last() else panic("a split has at least one part")
+  if line.size == text.size or lines.endings.has(text[text.size - line.size - 1]) { return line }
 
   // The first word may have been cut in two.
   (_, whole_words) = line.cut(' ')
@@ -31,8 +31,8 @@ fn context_before(text: Str) -> Text {
 
 fn context_after(text: Str) -> Text {
   near = text.first_bytes(context_bytes)
-  (line, _) = near.cut_in(line_ends)
-  if line.size == text.size or line_ends.has(text[line.size]) { return line }
+  (line, _) = near.cut_in(lines.endings)
+  if line.size == text.size or lines.endings.has(text[line.size]) { return line }
 
   (whole_words, _) = line.cut_last(' ')
   "{whole_words}…"

@@ -24,7 +24,6 @@ data Seam { at: Size, is_inside_word: Bool }
 const word_hyphen = '\u{1e}'  // Word's non-breaking hyphen, which is a control character
 const soft_hyphen = '\u{ad}'
 const optional_hyphen = '\u{1f}'  // Word's soft hyphen, also a control character
-const line_ends = ascii_set("\r\n")
 
 // A word processor, or whoever types, puts these in place of the plain marks.
 fn plain_punctuation(c: Char) -> Char {
@@ -129,15 +128,15 @@ fn dash_between(source: Str, left: Size, at: Size) -> Dash? {
   if not begins_letter(before) or not begins_letter(after) { return none }
 
   gap = source[gap_start..at]
-  ends_line = gap.chars.any(c => c is '\n' | '\r' or lines.is_soft_break(c))
+  has_break = lines.has_break(gap)
   (touching, _) = unicode.split_prefix_where(gap, c => not c.is_space())
   if touching.chars.any(is_hyphen) {
-    if ends_line { return :hyphenates }
+    if has_break { return :hyphenates }
     if touching == gap { return :joins }
   }
 
   if gap.chars.any(is_dash) { return :separates }
-  if ends_line and touching.chars.any(is_soft_hyphen) { :hyphenates } else { none }
+  if has_break and touching.chars.any(is_soft_hyphen) { :hyphenates } else { none }
 }
 
 // Unicode files one of the apostrophes under the letters.
@@ -279,7 +278,7 @@ fn joins_into_words(c: Char) -> Bool {
 }
 
 // Returns the first offset of `text` in `from..to` where a dash was left out. A hyphen that only
-// splits a word at a line's end isn't one.
+// splits a word, at a line's end, a page break or a soft line break, isn't one.
 pub fn Folded.first_dash(self, from: Size, to: Size) -> Size? {
   next = try @seams.get(@seams.partition_point(seam => seam.at < from))
   if next.at < to { next.at } else { none }
@@ -299,7 +298,7 @@ pub fn Folded.each_line(self, visit: fn(Line)) {
   var from = 0, to = 0    // in the source
   var start = 0, end = 0  // in the text
   while to < @source.size {
-    to += @source[to..].find_in(line_ends) else (@source.size - to)
+    to += @source[to..].find_in(lines.endings) else (@source.size - to)
     while end < @origins.size and @origins[end] < to { end += 1 }
     if start < end < @origins.size
         and dash_between(@source, @origins[end - 1], @origins[end]) is some(:hyphenates) {

@@ -12,3 +12,10 @@ test cut_first {
   "a\r\n\nb" => ("a", "\nb")
   "a\r\rb"   => ("a", "\rb")
 }
+
+test split {
+  ""                => []
+  "\u{feff}"        => []
+  "\u{feff}a\r\n"   => ["a"]
+  "\n\r\u{feff}a\r" => ["", "", "\u{feff}a"]
+}
