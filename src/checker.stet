@@ -3,8 +3,9 @@
 import ./folding { Folded }
 import ./headings { Layout }
 import ./policy { Form, Policy }
-import ./rules { Body, Findings, Forbidden, Mention, Span, Standing }
+import ./rules { Body, Findings, Forbidden, Mention, Standing }
 import ./search { Hit, Index }
+import ./spans { Span }
 
 // What it means to find a phrase. A Size is an index into one of the policy's lists.
 type Role = body_opener | clause(Size, Form) | forbidden(Size)
@@ -187,11 +188,12 @@ fn first_opener(sightings: [Sighting], draft: Folded) -> Span? {
     }
   }
 
+  // This is a plain loop for the prover's sake. It can't show that `is_whole_words` never panics,
+  // so it has to see each call return, which `filter` and `min_by` would hide.
   var earliest: Span? = none
   for Sighting { role, span } in sightings {
     if role is not :body_opener or not draft.is_whole_words(span) { continue }
-    if earliest is some(best) and (best.start, best.end) <= (span.start, span.end) { continue }
-    earliest = span
+    if span.comes_before(earliest) { earliest = span }
   }
 
   earliest

@@ -3,7 +3,7 @@
 import printf
 import unicode
 import ./lines
-import ./rules { Span }
+import ./spans { Span }
 
 const context_bytes = 40  // on each side
 

@@ -3,7 +3,7 @@
 
 import unicode
 import ./lines
-import ./rules { Span }
+import ./spans { Span }
 
 pub type Folded {
   // The text as it was given, but with each accent joined to its letter. It has the same lines.

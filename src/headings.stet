@@ -2,7 +2,7 @@
 
 import unicode
 import ./folding { Folded }
-import ./rules { Span }
+import ./spans { Span }
 
 // Each line is read once, since a long one may have any number of mentions.
 pub type Layout { draft: read Folded, lines: List<Line> }

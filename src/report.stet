@@ -5,7 +5,8 @@ import ./excerpt
 import ./folding { Folded }
 import ./lines { Lines }
 import ./policy { Clause, Phrase, Policy }
-import ./rules { Findings, Forbidden, Span, Violation }
+import ./rules { Findings, Forbidden, Violation }
+import ./spans { Span }
 
 pub fn describe(name: Str, folded: Folded, policy: Policy, findings: Findings) -> Text {
   claim if findings.is_pass() { result == heading(name, "PASS") }

@@ -1,8 +1,7 @@
 // Decides what is wrong with a draft, given where each phrase occurs in it. A clause is known here
 // only by its index in the template.
 
-// A range of bytes in a draft. In findings, that is its folded text.
-pub data Span { start: Size, end: Size }
+import ./spans { Span }
 
 // Whether a mention can place its clause, and if not, why.
 pub type Standing = counts | not_a_heading | before_body
@@ -103,7 +102,6 @@ spec fn is_earliest(first: Span?, clause: Int, standing: Standing, mentions: [Me
 }
 
 // Returns each clause's earliest mention with this standing. The mentions may be in any order.
-// Of two that start together, the shorter one is kept.
 fn earliest(clause_count: Size, mentions: [Mention], standing: Standing) -> List<Span?> {
   require every mention in mentions { mention.clause < clause_count }
   claim result.size == clause_count
@@ -111,14 +109,9 @@ fn earliest(clause_count: Size, mentions: [Mention], standing: Standing) -> List
 
   var firsts: List<Span?> = List.filled(clause_count, none)
   for mention in mentions {
-    if mention.standing != standing { continue }
-
-    span = mention.span
-    if firsts[mention.clause] is some(best) and (best.start, best.end) <= (span.start, span.end) {
-      continue
+    if mention.standing == standing and mention.span.comes_before(firsts[mention.clause]) {
+      firsts[mention.clause] = mention.span
     }
-
-    firsts[mention.clause] = span
   }
 
   firsts

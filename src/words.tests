@@ -2,7 +2,7 @@ import server/scenarios
 import ./checker { Hyphen, check_draft, line_breaks }
 import ./command { check_texts, failure, success, with_tool }
 import ./folding { begins_letter, chars_with, fold, is_invisible, key_of }
-import ./rules { Span }
+import ./spans { Span }
 
 // Whether the checker places a clause on this phrase. The draft has to hold the phrase, so that
 // only the rule for whole words can say no.
