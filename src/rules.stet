@@ -17,7 +17,7 @@ pub fn Body.start(self) -> Size {
 }
 
 // An occurrence of one of a clause's accepted phrases.
-pub data Mention { clause: Size, span: Span, standing: Standing = :counts }
+pub data Mention { clause: Size, span: Span, standing: Standing }
 
 // `clause` doesn't start after `should_follow`, which the template lists before it.
 pub data Violation { clause: Size, should_follow: Size }
@@ -137,6 +137,8 @@ spec fn stands_last(placements: [Span?], named: Int, later: Int) -> Bool {
     })
 }
 
+data Placed { clause: Size, span: Span }
+
 // Returns one violation for each clause that is out of place, in the template's order.
 fn find_violations(placements: [Span?]) -> List<Violation> {
   claim every found in result { is_inverted(placements, found.should_follow, found.clause) }
@@ -154,7 +156,7 @@ fn find_violations(placements: [Span?]) -> List<Violation> {
   }
 
   var violations = List<Violation>()
-  var furthest: Mention? = none  // Of the clauses so far, the one that stands last in the draft.
+  var furthest: Placed? = none  // Of the clauses so far, the one that stands last in the draft.
   for clause, placement in placements {
     invariant if furthest is some(last) {
       stands_last(placements, last.clause, clause) and placements[last.clause] == last.span
@@ -171,7 +173,7 @@ fn find_violations(placements: [Span?]) -> List<Violation> {
     if furthest is some(last) and span.start <= last.span.start {
       violations.push(Violation { clause, should_follow: last.clause })
     } else {
-      furthest = Mention { clause, span }
+      furthest = Placed { clause, span }
     }
   }
 
@@ -210,7 +212,7 @@ pub fn judge(
   clause_count: Size,
   mentions: [Mention],
   take forbidden: List<Forbidden>,
-  body: Body = :unmarked,
+  body: Body,
 ) -> Findings {
   require every mention in mentions { mention.clause < clause_count }
   claim result.placements.size == clause_count

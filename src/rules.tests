@@ -1,6 +1,8 @@
 fn at(start: Size) -> Span { Span { start, end: start + 1 } }
 
-fn mention(clause: Size, start: Size) -> Mention { Mention { clause, span: at(start) } }
+fn mention(clause: Size, start: Size) -> Mention {
+  Mention { clause, span: at(start), standing: :counts }
+}
 
 test "a clause is placed at its earliest mention, in whatever order they come" {
   expect earliest(3, [mention(0, 9), mention(2, 4), mention(0, 2), mention(0, 5)], :counts)
@@ -37,14 +39,15 @@ test "a missing clause is in no violation, and hides none" {
 
 test "a draft passes only if it has no problem of any kind" {
   in_order = [mention(0, 1), mention(1, 5), mention(0, 9)]
-  expect judge(2, in_order, []).is_pass()
-  expect not judge(3, in_order, []).is_pass()
-  expect not judge(2, in_order, [Forbidden { phrase: 0, span: at(1) }]).is_pass()
-  expect not judge(2, [mention(1, 1), mention(0, 5), mention(1, 9)], []).is_pass()
+  expect judge(2, in_order, [], :unmarked).is_pass()
+  expect not judge(3, in_order, [], :unmarked).is_pass()
+  expect not judge(2, in_order, [Forbidden { phrase: 0, span: at(1) }], :unmarked).is_pass()
+  expect not judge(2, [mention(1, 1), mention(0, 5), mention(1, 9)], [], :unmarked).is_pass()
 }
 
 test "problems of each kind are found together" {
-  findings = judge(3, [mention(2, 1), mention(0, 5)], [Forbidden { phrase: 0, span: at(5) }])
+  findings =
+    judge(3, [mention(2, 1), mention(0, 5)], [Forbidden { phrase: 0, span: at(5) }], :unmarked)
   expect findings.missing == [1]
   expect findings.violations == [Violation { clause: 2, should_follow: 0 }]
   expect findings.problem_count() == 3
@@ -56,7 +59,7 @@ test "a mention that doesn't count places nothing, and hides nothing" {
     standing: :not_a_heading,
   })
 
-  findings = judge(3, passing + [mention(0, 2), mention(1, 5)], [])
+  findings = judge(3, passing + [mention(0, 2), mention(1, 5)], [], :unmarked)
   expect findings.placements == [at(2), at(5), none]
   expect findings.passed_over[2] == at(3)
   expect findings.problem_count() == 1
