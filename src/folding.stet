@@ -2,6 +2,8 @@
 // go through here before they are compared.
 
 import unicode
+import ./dashes { Dash, dash_between, is_dash, optional_hyphen, soft_hyphen }
+import ./letters { begins_letter, is_invisible, is_letter, is_mark, letter_at }
 import ./lines
 import ./spans { Span }
 
@@ -21,10 +23,6 @@ pub type Folded {
 // An offset in a folded text where a dash was left out.
 data Seam { at: Size, is_inside_word: Bool }
 
-const word_hyphen = '\u{1e}'  // Word's non-breaking hyphen, which is a control character
-const soft_hyphen = '\u{ad}'
-const optional_hyphen = '\u{1f}'  // Word's soft hyphen, also a control character
-
 // A word processor, or whoever types, puts these in place of the plain marks.
 fn plain_punctuation(c: Char) -> Char {
   match c {
@@ -32,24 +30,6 @@ fn plain_punctuation(c: Char) -> Char {
     '\u{201c}'..='\u{201f}' => '"'
     else => if is_dash(c) { '-' } else { c }
   }
-}
-
-// Unicode files the swung dash and the minus signs under other categories.
-fn is_dash(c: Char) -> Bool {
-  unicode.category(c) is :dash_punctuation
-    or c is '\u{2053}' | '\u{207b}' | '\u{208b}' | '\u{2212}'
-    or c == word_hyphen
-}
-
-// The dashes that belong inside a word.
-fn is_hyphen(c: Char) -> Bool { c is '-' | '\u{2010}' | '\u{2011}' or c == word_hyphen }
-
-// The hyphens that only show where they split a word.
-fn is_soft_hyphen(c: Char) -> Bool { c == soft_hyphen or c == optional_hyphen }
-
-pub fn is_invisible(c: Char) -> Bool {
-  unicode.is_default_ignorable(c)
-    or (unicode.category(c) is :control and not c.is_space() and c != word_hyphen)
 }
 
 pub fn fold(original: Str) -> Folded {
@@ -99,12 +79,6 @@ fn ends_with_separator(text: Str) -> Bool {
   rest.next_back() is some(last) and not joins_into_words(last)
 }
 
-// What a dash between two letters does.
-type Dash =
-  | hyphenates  // It's a hyphen before a break, so the word is read as if it weren't there.
-  | joins       // It's a hyphen that touches both.
-  | separates
-
 // Returns the dash between the character at `at` and the one before the space or the dash that ends
 // `text`, if both are letters. All that can lie between them is one dash, whitespace and invisible
 // characters.
@@ -120,54 +94,6 @@ fn dash_to_leave_out(source: Str, text: Str, origins: [Size], at: Size) -> Dash?
 
   dash_between(source, left, at)
 }
-
-// Returns the dash between the characters at `left` and `at`, if both are letters.
-fn dash_between(source: Str, left: Size, at: Size) -> Dash? {
-  (before, gap_start) = letter_at(source, left)
-  (after, _) = letter_at(source, at)
-  if not begins_letter(before) or not begins_letter(after) { return none }
-
-  gap = source[gap_start..at]
-  has_break = lines.has_break(gap)
-  (touching, _) = unicode.split_prefix_where(gap, c => not c.is_space())
-  if touching.chars.any(is_hyphen) {
-    if has_break { return :hyphenates }
-    if touching == gap { return :joins }
-  }
-
-  if gap.chars.any(is_dash) { return :separates }
-  if has_break and touching.chars.any(is_soft_hyphen) { :hyphenates } else { none }
-}
-
-// Unicode files one of the apostrophes under the letters.
-fn is_letter(c: Char) -> Bool { unicode.is_letter(c) and c != '\u{2bc}' }
-
-// False of a digit or a sign, and of what's only the later part of a letter.
-pub fn begins_letter(c: Char) -> Bool { is_letter(c) and not can_attach(c) }
-
-// Returns a letter's first character, and where the letter ends. Here a letter is any character,
-// together with its accents and anything invisible that comes before one of them.
-fn letter_at(source: Str, start: Size) -> (Char, Size) {
-  (first, first_size) = source.bytes.decode_char(start) else panic("a letter starts a character")
-  var end = start + first_size, at = end
-  if first.is_space() or is_invisible(first) { return (first, end) }
-
-  while source.bytes.decode_char(at) is some((c, size)) {
-    at += size
-    if is_invisible(c) { continue }
-    if not can_attach(c) { break }
-    end = at
-  }
-
-  (first, end)
-}
-
-// Besides the marks, some letters of Hangul and Kirat Rai are joined to the one before them.
-fn can_attach(c: Char) -> Bool {
-  is_mark(c) or c is '\u{1161}'..='\u{11c2}' | '\u{16d67}' | '\u{16d68}'
-}
-
-fn is_mark(c: Char) -> Bool { unicode.category(c) is :nonspacing_mark | :spacing_mark }
 
 // True of ß, the ligatures and the others whose folded form is longer, and of some that are near
 // them.

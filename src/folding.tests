@@ -1,5 +1,6 @@
 import server/scenarios
 import ./command { check_texts, failure, with_tool }
+import ./letters { can_attach }
 
 test "case is ignored, in any alphabet" {
   expect key_of("Governing LAW") == "governing law"

@@ -2,6 +2,7 @@
 
 import unicode
 import ./folding { Folded }
+import ./letters { is_invisible }
 import ./spans { Span }
 
 // Each line is read once, since a long one may have any number of mentions.
@@ -117,11 +118,10 @@ fn ends_in_page_number(line: Str) -> Bool {
   if digits.is_empty() { return false }
 
   (_, leader) = split_last_run(before, c => c is '.' | '…' or c.is_space())
-  leader.char_list().count(c => not folding.is_invisible(c)) >= 3
-    or leader.chars.any(c => c is '\t' | '…')
+  leader.char_list().count(c => not is_invisible(c)) >= 3 or leader.chars.any(c => c is '\t' | '…')
 }
 
 // An invisible character doesn't end the run.
 fn split_last_run(text: Str, is_in_run: fn(Char) -> Bool) -> (Str, Str) {
-  unicode.split_suffix_where(text, c => is_in_run(c) or folding.is_invisible(c))
+  unicode.split_suffix_where(text, c => is_in_run(c) or is_invisible(c))
 }

@@ -1,7 +1,8 @@
 import server/scenarios
 import ./checker { Hyphen, check_draft, line_breaks }
 import ./command { check_texts, failure, success, with_tool }
-import ./folding { begins_letter, chars_with, fold, is_invisible, key_of }
+import ./folding { chars_with, fold, key_of }
+import ./letters { begins_letter, is_invisible }
 import ./spans { Span }
 
 // Whether the checker places a clause on this phrase. The draft has to hold the phrase, so that
