@@ -4,7 +4,6 @@
 import unicode
 import ./dashes { Dash, dash_between, is_dash, optional_hyphen, soft_hyphen }
 import ./letters { begins_letter, is_invisible, is_letter, is_mark, letter_at }
-import ./lines
 import ./spans { Span }
 
 pub type Folded {
@@ -15,7 +14,7 @@ pub type Folded {
   // single dash between two letters is left out, since it may only be there to split a word.
   pub readonly text: Text,
   // For each byte of `text`, where the letter that it came from starts in `source`.
-  origins: List<Size>,
+  pub readonly origins: List<Size>,
   // In increasing order.
   seams: List<Seam>,
 }
@@ -208,44 +207,4 @@ fn joins_into_words(c: Char) -> Bool {
 pub fn Folded.first_dash(self, from: Size, to: Size) -> Size? {
   next = try @seams.get(@seams.partition_point(seam => seam.at < from))
   if next.at < to { next.at } else { none }
-}
-
-// A line of the source. If it ends in a hyphenated word, it goes on with the rest of that word.
-pub data Line {
-  source: Str,
-  span: Span,  // in the folded text, with no space at either end
-  // Whether the line begins, or ends, with a dash that was left out of the folded text.
-  has_dash_before: Bool,
-  has_dash_after: Bool,
-}
-
-// Visits each line that has a part in `text`, in order.
-pub fn Folded.each_line(self, visit: fn(Line)) {
-  var from = 0, to = 0    // in the source
-  var start = 0, end = 0  // in the text
-  while to < @source.size {
-    to += @source[to..].find_in(lines.endings) else (@source.size - to)
-    while end < @origins.size and @origins[end] < to { end += 1 }
-    if start < end < @origins.size
-        and dash_between(@source, @origins[end - 1], @origins[end]) is some(:hyphenates) {
-      to = @origins[end]
-      continue
-    }
-
-    if start < end and @text[start] == ' ' { start += 1 }
-    if start < end {
-      span = Span { start, end: if @text[end - 1] == ' ' { end - 1 } else { end } }
-      shown = @source_span(span)
-      visit(Line {
-        source: @source[from..to],
-        span,
-        has_dash_before: @source[from..shown.start].chars.any(is_dash),
-        has_dash_after: @source[shown.end..to].chars.any(is_dash),
-      })
-    }
-
-    to += 1
-    from = to
-    start = end
-  }
 }

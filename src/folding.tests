@@ -193,46 +193,6 @@ test "all that Unicode calls ignorable or a control is ignored, but for whitespa
   }
 }
 
-// Returns the folded text of each line, with the dashes that were left out at its ends.
-fn folded_lines(text: Str) -> List<Text> {
-  folded = fold(text)
-  var lines = List<Text>()
-  folded.each_line(line => {
-    (before, after) =
-      (if line.has_dash_before { "-" } else { "" }, if line.has_dash_after { "-" } else { "" })
-    lines.push("{before}{folded.text[line.span.start..line.span.end]}{after}")
-  })
-
-  lines
-}
-
-test folded_lines {
-  ""                                    => []
-  " \n\u{200b}\r\n"                     => []
-  " A b \r\n\r\n\tc.\rd\u{c}e\u{2028}f" => ["a b", "c.", "d e f"]
-  "条\n条\n1\n.2"                       => ["条", "条", "1", ".2"]
-}
-
-test "a line goes on after a hyphenated word, and after no other dash" {
-  expect folded_lines("a-\nb c\u{ad} \r\n\n d\ne") == ["ab cd", "e"]
-  expect folded_lines("条-\n条\u{ad}\n条") == ["条条条"]
-  expect folded_lines("a -\nb–\nc\n- d\n-\ne") == ["a-", "b-", "c", "-d", "e"]
-  expect folded_lines("1-\na-\n2 b-\n-c-") == ["1-", "a-", "2 b-", "-c-"]
-}
-
-test "the lines of any text hold all that it shows, in order" (original: Text) {
-  folded = fold(original)
-  var end = 0
-  folded.each_line(line => {
-    expect folded.text[end..line.span.start].is_blank() and line.span.start < line.span.end
-    expect key_of(line.source).trim_chars("-")
-      == folded.text[line.span.start..line.span.end].trim_chars("-")
-    end = line.span.end
-  })
-
-  expect folded.text[end..].is_blank()
-}
-
 test "a dash that was left out can be found, unless it only split a word" {
   folded = fold("1.2 a-\nb - c-d")
   expect folded.text == "1.2 abcd"

@@ -1,8 +1,10 @@
 // Tells a heading from a mention of the same words, by what else is on its line.
 
 import unicode
+import ./dashes { dash_between, is_dash }
 import ./folding { Folded }
 import ./letters { is_invisible }
+import ./lines
 import ./spans { Span }
 
 // Each line is read once, since a long one may have any number of mentions.
@@ -10,7 +12,8 @@ pub type Layout { draft: read Folded, lines: List<Line> }
 
 // All offsets here are in the draft's folded text.
 data Line {
-  span: Span,
+  span: Span,  // with no space at either end
+  // Whether the line begins, or ends, with a dash that was left out of the folded text.
   has_dash_before: Bool,
   has_dash_after: Bool,
   has_page_number: Bool,
@@ -27,16 +30,46 @@ const marks_after_label = ascii_set(".):-")
 const marks_after_heading = ascii_set(".:-")
 
 pub fn Layout.new(draft: Folded) -> Layout {
-  var lines = List<Line>()
-  draft.each_line(line => lines.push(Line {
-    span: line.span,
-    has_dash_before: line.has_dash_before,
-    has_dash_after: line.has_dash_after,
-    has_page_number: ends_in_page_number(line.source),
-    label_ends: label_ends(draft, line.span),
-  }))
+  var found = List<Line>()
+  each_line(draft, (written, span) => {
+    shown = draft.source_span(span)
+    found.push(Line {
+      span,
+      has_dash_before: draft.source[written.start..shown.start].chars.any(is_dash),
+      has_dash_after: draft.source[shown.end..written.end].chars.any(is_dash),
+      has_page_number: ends_in_page_number(draft.source[written.start..written.end]),
+      label_ends: label_ends(draft, span),
+    })
+  })
 
-  Layout { draft, lines }
+  Layout { draft, lines: found }
+}
+
+// Visits each line that has a part in the folded text, in order, with its span in the source and
+// then that part. A line that ends in a hyphenated word goes on with the rest of that word.
+fn each_line(draft: Folded, visit: fn(Span, Span)) {
+  Folded { source, text, origins, .. } = draft
+  var from = 0, to = 0    // in the source
+  var start = 0, end = 0  // in the text
+  while to < source.size {
+    to += source[to..].find_in(lines.endings) else (source.size - to)
+    while end < origins.size and origins[end] < to { end += 1 }
+    if start < end < origins.size
+        and dash_between(source, origins[end - 1], origins[end]) is some(:hyphenates) {
+      to = origins[end]
+      continue
+    }
+
+    if start < end and text[start] == ' ' { start += 1 }
+    if start < end {
+      span = Span { start, end: if text[end - 1] == ' ' { end - 1 } else { end } }
+      visit(Span { start: from, end: to }, span)
+    }
+
+    to += 1
+    from = to
+    start = end
+  }
 }
 
 // Whether the phrase at this span has a heading's form. It has to be whole words as well.

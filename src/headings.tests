@@ -1,6 +1,43 @@
 import server/scenarios
 import ./command { check_texts, failure, success, with_tool }
 
+// Returns the folded text of each line, with the dashes that were left out at its ends.
+fn folded_lines(text: Str) -> List<Text> {
+  folded = folding.fold(text)
+  Layout(folded).lines.map(line => {
+    (before, after) =
+      (if line.has_dash_before { "-" } else { "" }, if line.has_dash_after { "-" } else { "" })
+    "{before}{folded.text[line.span.start..line.span.end]}{after}"
+  })
+}
+
+test folded_lines {
+  ""                                    => []
+  " \n\u{200b}\r\n"                     => []
+  " A b \r\n\r\n\tc.\rd\u{c}e\u{2028}f" => ["a b", "c.", "d e f"]
+  "条\n条\n1\n.2"                       => ["条", "条", "1", ".2"]
+}
+
+test "a line goes on after a hyphenated word, and after no other dash" {
+  expect folded_lines("a-\nb c\u{ad} \r\n\n d\ne") == ["ab cd", "e"]
+  expect folded_lines("条-\n条\u{ad}\n条") == ["条条条"]
+  expect folded_lines("a -\nb–\nc\n- d\n-\ne") == ["a-", "b-", "c", "-d", "e"]
+  expect folded_lines("1-\na-\n2 b-\n-c-") == ["1-", "a-", "2 b-", "-c-"]
+}
+
+test "the lines of any text hold all that it shows, in order" (original: Text) {
+  folded = folding.fold(original)
+  var end = 0
+  each_line(folded, (written, span) => {
+    expect folded.text[end..span.start].is_blank() and span.start < span.end
+    expect folding.key_of(folded.source[written.start..written.end]).trim_chars("-")
+      == folded.text[span.start..span.end].trim_chars("-")
+    end = span.end
+  })
+
+  expect folded.text[end..].is_blank()
+}
+
 // Whether the phrase stands as a heading somewhere in the draft.
 fn counts(draft: Str, phrase: Str = "Term") -> Bool {
   folded = folding.fold(draft)
