@@ -6,6 +6,7 @@ import ./policy { Form, Policy }
 import ./rules { Body, Findings, Forbidden, Mention, Standing }
 import ./search { Hit, Index }
 import ./spans { Span }
+import ./words { is_whole_words }
 
 // What it means to find a phrase. A Size is an index into one of the policy's lists.
 type Role = body_opener | clause(Size, Form) | forbidden(Size)
@@ -179,11 +180,11 @@ fn Checker.find_phrases(self, text: Str) -> List<Sighting> {
 // the shorter.
 fn first_opener(sightings: [Sighting], draft: Folded) -> Span? {
   claim if result is some(span) {
-    sightings.has(Sighting { role: :body_opener, span }) and draft.is_whole_words(span)
+    sightings.has(Sighting { role: :body_opener, span }) and is_whole_words(draft, span)
   }
 
   claim every found in sightings {
-    if found.role is :body_opener and draft.is_whole_words(found.span) {
+    if found.role is :body_opener and is_whole_words(draft, found.span) {
       result is some(first) and (first.start, first.end) <= (found.span.start, found.span.end)
     }
   }
@@ -192,7 +193,7 @@ fn first_opener(sightings: [Sighting], draft: Folded) -> Span? {
   // so it has to see each call return, which `filter` and `min_by` would hide.
   var earliest: Span? = none
   for Sighting { role, span } in sightings {
-    if role is not :body_opener or not draft.is_whole_words(span) { continue }
+    if role is not :body_opener or not is_whole_words(draft, span) { continue }
     if span.comes_before(earliest) { earliest = span }
   }
 
@@ -210,13 +211,13 @@ fn mentions_among(sightings: [Sighting], draft: Folded, body: Body) -> List<Ment
   claim every mention in result {
     any form: Form {
       sightings.has(Sighting { role: :clause(mention.clause, form), span: mention.span })
-        and draft.is_whole_words(mention.span)
+        and is_whole_words(draft, mention.span)
         and mention.standing == standing_at(draft, body, form, mention.span)
     }
   }
 
   claim every found in sightings {
-    if found.role is :clause(clause, form) and draft.is_whole_words(found.span) {
+    if found.role is :clause(clause, form) and is_whole_words(draft, found.span) {
       result.has(Mention {
         clause,
         span: found.span,
@@ -238,13 +239,13 @@ fn mentions_among(sightings: [Sighting], draft: Folded, body: Body) -> List<Ment
     invariant every mention in mentions {
       any form: Form {
         sightings.has(Sighting { role: :clause(mention.clause, form), span: mention.span })
-          and draft.is_whole_words(mention.span)
+          and is_whole_words(draft, mention.span)
           and mention.standing == standing_at(draft, body, form, mention.span)
       }
     }
 
     invariant every found in sightings[..done] {
-      if found.role is :clause(clause, form) and draft.is_whole_words(found.span) {
+      if found.role is :clause(clause, form) and is_whole_words(draft, found.span) {
         mentions.has(Mention {
           clause,
           span: found.span,
@@ -253,7 +254,7 @@ fn mentions_among(sightings: [Sighting], draft: Folded, body: Body) -> List<Ment
       }
     }
 
-    if role is :clause(clause, form) and draft.is_whole_words(span) {
+    if role is :clause(clause, form) and is_whole_words(draft, span) {
       standing: Standing = if span.start < body.start() {
         :before_body
       } else if form is :plain or (layout is some(lines) and lines.is_heading(span)) {
@@ -306,7 +307,7 @@ spec fn is_in_order(forbidden: [Forbidden]) -> Bool {
 
 // Whether `span` holds, as whole words, one of the clause's phrases of this form.
 spec fn is_mention(policy: Policy, draft: Folded, clause: Size, form: Form, span: Span) -> Bool {
-  is_at(policy, draft.text, :clause(clause, form), span) and draft.is_whole_words(span)
+  is_at(policy, draft.text, :clause(clause, form), span) and is_whole_words(draft, span)
 }
 
 // The spans in the result are in `draft.text`.
@@ -314,11 +315,11 @@ pub fn Checker.check(self, draft: Folded) -> Findings {
   // The body starts after the first of its openers that stands as whole words, if there is one.
   claim (result.body is :unmarked) == @policy.body_openers.is_empty()
   claim if result.body is :after(span) {
-    is_at(@policy, draft.text, :body_opener, span) and draft.is_whole_words(span)
+    is_at(@policy, draft.text, :body_opener, span) and is_whole_words(draft, span)
   }
 
   claim every span: Span {
-    if is_at(@policy, draft.text, :body_opener, span) and draft.is_whole_words(span) {
+    if is_at(@policy, draft.text, :body_opener, span) and is_whole_words(draft, span) {
       result.body is :after(first) and (first.start, first.end) <= (span.start, span.end)
     }
   }

@@ -3,7 +3,7 @@
 
 import unicode
 import ./dashes { Dash, dash_between, is_dash, optional_hyphen, soft_hyphen }
-import ./letters { begins_letter, is_invisible, is_letter, is_mark, letter_at }
+import ./letters { is_invisible, is_word_character, letter_at }
 import ./spans { Span }
 
 pub type Folded {
@@ -15,12 +15,13 @@ pub type Folded {
   pub readonly text: Text,
   // For each byte of `text`, where the letter that it came from starts in `source`.
   pub readonly origins: List<Size>,
-  // In increasing order.
-  seams: List<Seam>,
+  // In increasing order. A hyphen that only splits a word, at a line's end, a page break or a soft
+  // line break, isn't listed.
+  left_out: List<LeftOut>,
 }
 
 // An offset in a folded text where a dash was left out.
-data Seam { at: Size, is_inside_word: Bool }
+data LeftOut { at: Size, dash: Dash }
 
 // A word processor, or whoever types, puts these in place of the plain marks.
 fn plain_punctuation(c: Char) -> Char {
@@ -33,7 +34,7 @@ fn plain_punctuation(c: Char) -> Char {
 
 pub fn fold(original: Str) -> Folded {
   source = unicode.nfc(original)
-  var text = "", origins = List<Size>(), seams = List<Seam>(), at = 0
+  var text = "", origins = List<Size>(), left_out = List<LeftOut>(), at = 0
   while at < source.size {
     byte = source[at]
     is_lone_ascii = byte is ' '..='~' and byte != '`' and source.get(at + 1) is some(' '..='~')
@@ -44,13 +45,11 @@ pub fn fold(original: Str) -> Folded {
       // What a space or a dash means is only known once the next character is.
       if text.bytes.last() is some(' ' | '-') {
         last = text.size - 1
-        if text[last] == ' ' and not joins_into_words(c) {
+        if text[last] == ' ' and not is_word_character(c) {
           _ = text.pop()
         } else if dash_to_leave_out(source, text, origins, at) is some(dash) {
           _ = text.pop()
-          if dash is not :hyphenates {
-            seams.push(Seam { at: last, is_inside_word: dash is :joins })
-          }
+          if dash is not :hyphenates { left_out.push(LeftOut { at: last, dash }) }
         }
 
         origins.truncate(text.size)
@@ -70,12 +69,12 @@ pub fn fold(original: Str) -> Folded {
     at = end
   }
 
-  Folded { source, text, origins, seams }
+  Folded { source, text, origins, left_out }
 }
 
 fn ends_with_separator(text: Str) -> Bool {
   var rest = text
-  rest.next_back() is some(last) and not joins_into_words(last)
+  rest.next_back() is some(last) and not is_word_character(last)
 }
 
 // Returns the dash between the character at `at` and the one before the space or the dash that ends
@@ -132,79 +131,18 @@ pub fn Folded.source_span(self, span: Span) -> Span {
   Span { start: @origins[span.start], end }
 }
 
-// Whether a span of `text` neither starts nor ends in the middle of a word, of a hyphenated word
-// or of a number.
-pub fn Folded.is_whole_words(self, span: Span) -> Bool {
-  not @is_inside_word(span.start) and not @is_inside_word(span.end)
-}
-
-fn Folded.is_inside_word(self, at: Size) -> Bool {
-  require at <= @text.size
-
-  if not @text.is_boundary(at) { return true }  // It's even inside a character.
-  var before = @text[..at], after = @text[at..]
-  left = before.next_back() else return false
-  right = after.next_char() else return false
-  if @seams.get(@seams.partition_point(seam => seam.at < at)) is some(next) and next.at == at {
-    return next.is_inside_word
-  }
-
-  (joins_into_words(left) and joins_into_words(right))
-    or (unicode.is_digit(right) and @is_between(at, at, unicode.is_digit))
-    or @is_joiner(left, at - left.utf8_size())
-    or @is_joiner(right, at)
-}
-
-// Whether the mark at this offset of `text` makes one word or number of what's on its two sides.
-fn Folded.is_joiner(self, mark: Char, at: Size) -> Bool {
-  end = at + mark.utf8_size()
-  match mark {
-    // The others are a prime, and the full-width and Armenian apostrophes, which aren't made plain.
-    '\'' | '′' | '＇' | '\u{55a}' => @is_between(at, end, is_spaced_letter)
-
-    // The last two are Arabic's.
-    '.' | ',' | '\u{66b}' | '\u{66c}' => @is_between(at, end, unicode.is_digit)
-
-    // Between other digits these only divide a sentence, since no space is written after them.
-    '．' | '，' => @is_between(at, end, c => c is '０'..='９')
-    else => false
-  }
-}
-
-// Whether `start..end` of `text` is directly between two characters of a kind.
-fn Folded.is_between(self, start: Size, end: Size, is_of_kind: fn(Char) -> Bool) -> Bool {
-  @neighbors(start, end) is some((left, right)) and is_of_kind(left) and is_of_kind(right)
-}
-
-// Returns the characters on each side of `start..end`, without their accents, unless whitespace
-// comes between them. Only the source shows that, since folding may have dropped it.
-fn Folded.neighbors(self, start: Size, end: Size) -> (Char, Char)? {
-  (left, right) = (try @origins.get(start - 1), try @origins.get(end))
-  if @source[left..right].chars.any(c => c.is_space()) { return none }
-  (letter_at(@source, left).0, letter_at(@source, right).0)
-}
-
-// Unicode gives no script to the letters that Chinese and Japanese scripts share, such as ー.
-fn is_spaced_letter(c: Char) -> Bool {
-  begins_letter(c) and not has_unspaced_script(c) and c is not '〆'..='ー' | 'ｰ'..='ﾟ'
-}
-
-fn has_unspaced_script(c: Char) -> Bool {
-  unicode.script(c) is :han | :hiragana | :katakana | :thai | :lao | :khmer | :myanmar
-}
-
-// In a script that's written without spaces, a word may begin at any letter.
-fn joins_into_words(c: Char) -> Bool {
-  if c is 'a'..='z' { return true }  // This only saves time.
-
-  (is_letter(c) or unicode.is_digit(c) or is_mark(c))
-    and c != 'ŉ'  // It begins with an apostrophe.
-    and not has_unspaced_script(c)
-}
-
-// Returns the first offset of `text` in `from..to` where a dash was left out. A hyphen that only
-// splits a word, at a line's end, a page break or a soft line break, isn't one.
+// Returns the first offset of `text` in `from..to` where a dash was left out.
 pub fn Folded.first_dash(self, from: Size, to: Size) -> Size? {
-  next = try @seams.get(@seams.partition_point(seam => seam.at < from))
+  next = try @next_left_out(from)
   if next.at < to { next.at } else { none }
+}
+
+// Returns the dash that was left out at this offset of `text`.
+pub fn Folded.dash_at(self, at: Size) -> Dash? {
+  next = try @next_left_out(at)
+  if next.at == at { next.dash } else { none }
+}
+
+fn Folded.next_left_out(self, from: Size) -> LeftOut? {
+  @left_out.get(@left_out.partition_point(each => each.at < from))
 }

@@ -1,6 +1,7 @@
 import server/scenarios
 import ./command { check_texts, failure, with_tool }
 import ./letters { can_attach }
+import ./words { is_whole_words }
 
 test "case is ignored, in any alphabet" {
   expect key_of("Governing LAW") == "governing law"
@@ -49,7 +50,7 @@ test "every apostrophe is read as the plain one, wherever it stands" {
         expect odd.text == plain.text
         for end in 0..=odd.text.size {
           span = Span { start: 0, end }
-          expect odd.is_whole_words(span) == plain.is_whole_words(span)
+          expect is_whole_words(odd, span) == is_whole_words(plain, span)
         }
       }
     }

@@ -85,7 +85,7 @@ pub fn Layout.is_heading(self, span: Span) -> Bool {
   ends.first <= @draft.text[..span.start].trim_end().size <= ends.last
     and (ends_line
       or marks_after_heading.has(@draft.text[span.end])
-      or @draft.first_dash(span.end, span.end + 1) is not none)
+      or @draft.dash_at(span.end) is not none)
 }
 
 fn Layout.line_at(self, at: Size) -> Line {

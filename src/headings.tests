@@ -1,5 +1,6 @@
 import server/scenarios
 import ./command { check_texts, failure, success, with_tool }
+import ./words { is_whole_words }
 
 // Returns the folded text of each line, with the dashes that were left out at its ends.
 fn folded_lines(text: Str) -> List<Text> {
@@ -46,7 +47,7 @@ fn counts(draft: Str, phrase: Str = "Term") -> Bool {
   for start in 0..folded.text.size {
     span = Span { start, end: start + key.size }
     if folded.text.bytes[start..].starts_with(key)
-        and folded.is_whole_words(span)
+        and is_whole_words(folded, span)
         and layout.is_heading(span) {
       return true
     }

@@ -1,4 +1,5 @@
-// Says which characters show, which are letters, and where a letter with its accents ends.
+// Says which characters show, which are letters, which make words, and where a letter with its
+// accents ends.
 
 import unicode
 
@@ -10,7 +11,7 @@ pub fn is_invisible(c: Char) -> Bool {
 }
 
 // Unicode files one of the apostrophes under the letters.
-pub fn is_letter(c: Char) -> Bool { unicode.is_letter(c) and c != '\u{2bc}' }
+fn is_letter(c: Char) -> Bool { unicode.is_letter(c) and c != '\u{2bc}' }
 
 // False of a digit or a sign, and of what's only the later part of a letter.
 pub fn begins_letter(c: Char) -> Bool { is_letter(c) and not can_attach(c) }
@@ -37,4 +38,28 @@ pub fn can_attach(c: Char) -> Bool {
   is_mark(c) or c is '\u{1161}'..='\u{11c2}' | '\u{16d67}' | '\u{16d68}'
 }
 
-pub fn is_mark(c: Char) -> Bool { unicode.category(c) is :nonspacing_mark | :spacing_mark }
+fn is_mark(c: Char) -> Bool { unicode.category(c) is :nonspacing_mark | :spacing_mark }
+
+// Whether this character makes one word with another such that touches it, so that a space between
+// the two matters. In a script that's written without spaces, a word may begin at any letter.
+pub fn is_word_character(c: Char) -> Bool {
+  if c is 'a'..='z' { return true }  // This only saves time.
+
+  (is_letter(c) or unicode.is_digit(c) or is_mark(c))
+    and c != 'ŉ'  // It begins with an apostrophe.
+    and not has_unspaced_script(c)
+}
+
+// Whether an apostrophe joins this character to another such.
+//
+// Unicode gives no script to the letters that Chinese and Japanese scripts share, such as ー. So
+// `is_word_character` takes them for letters of a spaced script, and only this leaves them out.
+// Users rely on both answers: "ユーザー" is found in "ユーザー's", and README.md gives it as a
+// limit that it isn't found in "ユーザーID". Making the two agree would change one of those.
+pub fn joins_across_apostrophe(c: Char) -> Bool {
+  begins_letter(c) and not has_unspaced_script(c) and c is not '〆'..='ー' | 'ｰ'..='ﾟ'
+}
+
+fn has_unspaced_script(c: Char) -> Bool {
+  unicode.script(c) is :han | :hiragana | :katakana | :thai | :lao | :khmer | :myanmar
+}

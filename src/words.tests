@@ -3,7 +3,6 @@ import ./checker { Hyphen, check_draft, line_breaks }
 import ./command { check_texts, failure, success, with_tool }
 import ./folding { chars_with, fold, key_of }
 import ./letters { begins_letter, is_invisible }
-import ./spans { Span }
 
 // Whether the checker places a clause on this phrase. The draft has to hold the phrase, so that
 // only the rule for whole words can say no.
@@ -17,7 +16,7 @@ fn word_breaks(text: Str) -> Int {
   folded = fold(text)
   var breaks = 0
   for end in 1..folded.text.size {
-    if folded.is_whole_words(Span { start: 0, end }) { breaks += 1 }
+    if is_whole_words(folded, Span { start: 0, end }) { breaks += 1 }
   }
 
   breaks
