@@ -4,9 +4,6 @@ import unicode
 import ./letters { begins_letter, letter_at, word_hyphen }
 import ./lines
 
-pub const soft_hyphen = '\u{ad}'
-pub const optional_hyphen = '\u{1f}'  // Word's soft hyphen, also a control character
-
 // Unicode files the swung dash and the minus signs under other categories.
 pub fn is_dash(c: Char) -> Bool {
   unicode.category(c) is :dash_punctuation
@@ -17,8 +14,9 @@ pub fn is_dash(c: Char) -> Bool {
 // The dashes that belong inside a word.
 fn is_hyphen(c: Char) -> Bool { c is '-' | '\u{2010}' | '\u{2011}' or c == word_hyphen }
 
-// The hyphens that only show where they split a word.
-fn is_soft_hyphen(c: Char) -> Bool { c == soft_hyphen or c == optional_hyphen }
+// The hyphens that only show where they split a word: Unicode's, and Word's optional hyphen, which
+// is a control character.
+pub fn is_soft_hyphen(c: Char) -> Bool { c is '\u{ad}' | '\u{1f}' }
 
 // What a dash between two letters does.
 pub type Dash =

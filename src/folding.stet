@@ -2,7 +2,7 @@
 // go through here before they are compared.
 
 import unicode
-import ./dashes { Dash, dash_between, is_dash, optional_hyphen, soft_hyphen }
+import ./dashes { Dash, dash_between, is_dash, is_soft_hyphen }
 import ./letters { is_invisible, is_word_character, letter_at }
 import ./spans { Span }
 
@@ -35,19 +35,22 @@ fn plain_punctuation(c: Char) -> Char {
 pub fn fold(original: Str) -> Folded {
   source = unicode.nfc(original)
   var text = "", origins = List<Size>(), left_out = List<LeftOut>(), at = 0
+  var soft_hyphen_at: Size = 0  // Where the latest one is in the source, or 0 if there's none yet.
   while at < source.size {
     byte = source[at]
     is_lone_ascii = byte is ' '..='~' and byte != '`' and source.get(at + 1) is some(' '..='~')
     (c, end) = if is_lone_ascii { (Char(byte), at + 1) } else { letter_at(source, at) }
     if c.is_space() {
       if not ends_with_separator(text) { text.push(' ') }
-    } else if is_lone_ascii or not is_invisible(c) {
+    } else if not is_lone_ascii and is_invisible(c) {
+      if is_soft_hyphen(c) { soft_hyphen_at = at }
+    } else {
       // What a space or a dash means is only known once the next character is.
       if text.bytes.last() is some(' ' | '-') {
         last = text.size - 1
         if text[last] == ' ' and not is_word_character(c) {
           _ = text.pop()
-        } else if dash_to_leave_out(source, text, origins, at) is some(dash) {
+        } else if dash_to_leave_out(source, text, origins, at, soft_hyphen_at) is some(dash) {
           _ = text.pop()
           if dash is not :hyphenates { left_out.push(LeftOut { at: last, dash }) }
         }
@@ -80,15 +83,18 @@ fn ends_with_separator(text: Str) -> Bool {
 // Returns the dash between the character at `at` and the one before the space or the dash that ends
 // `text`, if both are letters. All that can lie between them is one dash, whitespace and invisible
 // characters.
-fn dash_to_leave_out(source: Str, text: Str, origins: [Size], at: Size) -> Dash? {
-  [.., left, last] = origins else return none
+fn dash_to_leave_out(
+  source: Str,
+  text: Str,
+  origins: [Size],
+  at: Size,
+  soft_hyphen_at: Size,
+) -> Dash? {
+  [.., left, _] = origins else return none
 
-  // This only saves time. A soft hyphen would lie between the letter and the space.
-  if text.ends_with(" ")
-      and last - left <= soft_hyphen.utf8_size()
-      and Char(source[last - 1]) != optional_hyphen {
-    return none
-  }
+  // This only saves time, at each ordinary space. A dash that shows would have taken the space's
+  // place in `text`, so there is none unless a soft hyphen has come since the left letter.
+  if text.ends_with(" ") and soft_hyphen_at <= left { return none }
 
   dash_between(source, left, at)
 }
